@@ -1,0 +1,95 @@
+// Dishes, the edits that a manager makes to them, and the changes that those edits become.
+import json { Json }
+import unicode
+
+type Amount = Decimal(2)
+pub type Price = Amount where it >= 0, "can't be negative"
+
+pub data Dish { price: Price, allergens: List<Text> }
+
+// What a manager asks to have done to one dish.
+pub type Edit =
+  | add(price: Price, allergens: List<Text>)
+  | reprice(Price)
+  | warn(List<Text>)
+  | unwarn(Text)
+  | remove
+
+pub type Refusal = no_such_dish | dish_exists | no_such_warning
+
+// What an edit did. It has the whole dish on both sides, so it can be undone with no other record.
+// A side is none if the dish wasn't on the menu.
+pub data Change { name: Text, before: Dish?, after: Dish? }
+
+pub data Menu { dishes: Map<Text, Dish> = Map() }
+
+pub Menu is Json
+pub Change is Json
+
+pub fn warns_of(dish: Dish?, allergen: Str) -> Bool {
+  dish is some(listed) and listed.allergens.has(allergen)
+}
+
+fn with_warnings(take dish: Dish, allergens: [Text]) -> Dish {
+  for allergen in allergens { dish.allergens.push_unique(allergen) }
+  dish
+}
+
+// Returns the dish as the edit leaves it.
+pub fn edited(dish: Dish?, request: Edit) -> Dish? {
+  match (request, dish) {
+    (:add(price, allergens), _) => {
+      added = with_warnings(Dish { price, allergens: [] }, allergens)
+
+      // Adding the very same dish again is allowed, so that an interrupted command can be repeated.
+      if dish is some(listed) and listed != added { fail Refusal.dish_exists }
+      added
+    }
+    (_, none) => fail Refusal.no_such_dish
+    (:reprice(price), some(listed)) => Dish { ..listed, price }
+    (:warn(allergens), some(listed)) => with_warnings(listed, allergens)
+    (:unwarn(allergen), some(listed)) => {
+      if not listed.allergens.has(allergen) { fail Refusal.no_such_warning }
+      Dish { ..listed, allergens: listed.allergens.filter(other => other != allergen) }
+    }
+    (:remove, some(_)) => none
+  }
+}
+
+pub fn Menu.dish(self, name: Str) -> Dish? { @dishes.get(name) }
+
+// Returns the name as the menu spells it, so that "satay" can't become a second Satay that lacks
+// the first one's warnings.
+pub fn Menu.spelling_of(self, name: Str) -> Text {
+  key = unicode.name_key(name)
+  for listed, _ in @dishes {
+    if unicode.name_key(listed) == key { return listed }
+  }
+
+  name
+}
+
+// Works out what the edit would change, and returns none if the dish is already that way.
+pub fn Menu.change_for(self, typed_name: Str, request: Edit) -> Change? {
+  name = @spelling_of(typed_name)
+  before = @dish(name)
+  after = edited(before, request)
+  if after == before { none } else { Change { name, before, after } }
+}
+
+// Replaces a dish, if it's as expected. Otherwise it returns false and changes nothing.
+fn Menu.exchange(edit self, name: Str, expected: Dish?, replacement: Dish?) -> Bool {
+  if @dish(name) != expected { return false }
+  if replacement is some(dish) { @dishes[name] = dish } else { _ = @dishes.swap_remove(name) }
+  true
+}
+
+// Returns false if the change wasn't made from the dish that this menu has.
+pub fn Menu.apply(edit self, change: Change) -> Bool {
+  @exchange(change.name, change.before, change.after)
+}
+
+// Returns false if the dish isn't as the change left it.
+pub fn Menu.undo(edit self, change: Change) -> Bool {
+  @exchange(change.name, change.after, change.before)
+}
