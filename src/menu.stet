@@ -2,7 +2,7 @@
 import json { Json }
 import unicode
 
-type Amount = Decimal(2)
+pub type Amount = Decimal(2)
 pub type Price = Amount where it >= 0, "can't be negative"
 
 pub data Dish { price: Price, allergens: List<Text> }

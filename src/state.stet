@@ -1,0 +1,48 @@
+// All that one copy knows, and the only ways in which that can change. Nothing here uses a file.
+import json { Json }
+import ./history { Entry, Position, Stamp }
+import ./menu { Edit, Menu }
+
+pub type Role = primary | replica
+
+pub type State {
+  pub readonly role: Role = :replica,
+  pub readonly position: Position = history.beginning,
+  pub readonly menu: Menu = Menu {},
+}
+
+pub State is Json
+
+pub data NotPrimary {}
+
+// An entry doesn't fit the position or the menu that it meets, which only damage can cause.
+pub data Misfit { number: Size }
+
+pub fn State.new() -> State { State {} }
+
+pub fn State.is_empty(self) -> Bool { @position.number == 0 }
+
+// Moves forward by one entry.
+pub fn State.apply(edit self, entry: Entry) {
+  misfit = Misfit { number: entry.position.number }
+  if not entry.comes_right_after(@position) { fail misfit }
+  if entry.event is :changed(change) and not @menu.apply(change) { fail misfit }
+  @position = entry.position
+}
+
+// Makes an edit, and returns its entry for the log, or none if the dish is already that way.
+pub fn State.edit_dish(edit self, name: Str, request: Edit, stamp: Stamp) -> Entry? {
+  if @role is not :primary { fail NotPrimary {} }
+  change = try @menu.change_for(name, request)
+  entry = @position.next_entry(@position.term, stamp, :changed(change))
+  @apply(entry)
+  entry
+}
+
+// Makes this copy the primary of a new term, and returns the entry that records it.
+pub fn State.promote(edit self, stamp: Stamp) -> Entry {
+  entry = @position.next_entry(@position.term + 1, stamp, :promoted)
+  @apply(entry)
+  @role = :primary
+  entry
+}

@@ -1,0 +1,151 @@
+// One copy's files. Its folder has two:
+// - `log` has a line for each entry, with a link to the line of the entry that it follows.
+// - `checkpoint` has the copy's state, and a link to the entry at its position.
+//
+// A commit adds to the log, syncs it, and then replaces the checkpoint. That replacement is the one
+// moment at which anything changes, so the menu and its position can't disagree. Bytes past the
+// checkpoint's entry belong to a commit that never finished, and the next commit cuts them off.
+// Bytes before that point are never touched again, so a reader needs no lock.
+import io
+import json { Json }
+import ./history { Entry, Position }
+import ./seal
+import ./state { State }
+
+// Where a line is in the log.
+data Link { at: Size, size: Size }
+
+data Line { entry: Entry, previous: Link? }
+data Checkpoint { state: State, last: Link? }
+
+Line is Json { is_saved = true }
+Checkpoint is Json { is_saved = true }
+
+pub data NoCopy { folder: Text }
+pub data Damaged { folder: Text, detail: Text }
+
+fn Checkpoint.log_size(self) -> Size {
+  if @last is some(link) { link.at + link.size } else { 0 }
+}
+
+// Reads a log backward from its checkpoint.
+pub type Cursor { folder: Text, log: io.File?, link: Link?, pub readonly position: Position }
+
+fn Cursor.damaged(self) -> Damaged {
+  Damaged { folder: @folder, detail: "entry {@position.number} of its log can't be read" }
+}
+
+// Returns the entry at the cursor and moves to the one before it, or none at the beginning.
+pub fn Cursor.step_back(edit self) -> Entry? {
+  if @position == history.beginning { return none }
+  log = @log else fail @damaged()
+  link = @link else fail @damaged()
+  bytes = log.read_exact(link.at, link.size) else fail @damaged()
+  contents = seal.unsealed(bytes) else fail @damaged()
+  Line { entry, previous } = json.decode_saved<Line>(contents) catch _ { fail @damaged() }
+  if entry.position != @position or not entry.comes_right_after(entry.follows) { fail @damaged() }
+
+  (@link, @position) = (previous, entry.follows)
+  entry
+}
+
+// A copy as it was at one moment, whatever is committed to it later.
+pub type Snapshot { folder: Path, checkpoint: Checkpoint }
+
+pub fn Snapshot.state(self) -> read State { @checkpoint.state }
+
+pub fn Snapshot.cursor(self) -> Cursor {
+  log: io.File? = io.open("{@folder}/log") catch io.Error { reason: :missing, .. } { none }
+  Cursor { folder: "{@folder}", log, link: @checkpoint.last, position: @state().position }
+}
+
+// Returns the copy's history, oldest first.
+pub fn Snapshot.entries(self) -> List<Entry> {
+  var cursor = @cursor(), entries = List<Entry>()
+  while cursor.step_back() is some(entry) { entries.push(entry) }
+  entries.reverse()
+  entries
+}
+
+fn damaged(folder: Path, detail: Str) -> Damaged { Damaged { folder: "{folder}", detail } }
+
+// Reads a copy, which is empty if the folder doesn't have one yet.
+fn load(folder: Path) -> Snapshot {
+  // A checkpoint is always saved before the log is made, so look at the log first.
+  has_log = io.exists("{folder}/log")
+  bytes = io.read("{folder}/checkpoint") catch io.Error { reason: :missing, .. } {
+    if has_log { fail damaged(folder, "it has a log but no checkpoint") }
+    return Snapshot { folder, checkpoint: Checkpoint { state: State.new(), last: none } }
+  }
+
+  contents = seal.unsealed(bytes) else fail damaged(folder, "its checkpoint fails its checksum")
+  checkpoint = json.decode_saved<Checkpoint>(contents) catch e {
+    fail damaged(folder, "its checkpoint can't be read: {e}")
+  }
+
+  // The log has to reach the position that the checkpoint records.
+  snapshot = Snapshot { folder, checkpoint }
+  var cursor = snapshot.cursor()
+  _ = cursor.step_back()
+  snapshot
+}
+
+pub fn open(folder: Path) -> Snapshot {
+  snapshot = load(folder)
+  if snapshot.state().is_empty() { fail NoCopy { folder: "{folder}" } }
+  snapshot
+}
+
+// The right to commit to a copy once. Other writers wait until it's used or dropped.
+pub type Writer { pub readonly snapshot: Snapshot, lock: io.Lock }
+
+fn lock_and_load(folder: Path) -> Writer {
+  lock = io.lock("{folder}/") catch io.Error { reason: :missing, .. } {
+    fail NoCopy { folder: "{folder}" }
+  }
+
+  // The last writer may have been killed before its checkpoint was durable. Nothing may be built on
+  // that, or reported as already done, until it is.
+  io.sync(folder)
+  Writer { snapshot: load(folder), lock }
+}
+
+pub fn open_to_write(folder: Path) -> Writer {
+  writer = lock_and_load(folder)
+  if writer.snapshot.state().is_empty() { fail NoCopy { folder: "{folder}" } }
+  writer
+}
+
+// Like `open_to_write`, but the copy is empty if there's none yet.
+pub fn open_or_create(folder: Path) -> Writer {
+  io.make_folders(folder)
+  lock_and_load(folder)
+}
+
+fn save_checkpoint(folder: Path, checkpoint: Checkpoint) {
+  io.save("{folder}/checkpoint", seal.sealed(json.encode(checkpoint)))
+}
+
+// Adds entries to the log, and makes `state` the copy's state, all or nothing.
+pub fn Writer.commit(take self, take state: State, entries: [Entry]) {
+  folder = @snapshot.folder
+  before = @snapshot.checkpoint
+
+  // With this, a log that has no checkpoint is always damage, and never a first commit that
+  // crashed.
+  if before.state.is_empty() { save_checkpoint(folder, before) }
+
+  var lines = "", last = before.last
+  for entry in entries {
+    line = seal.sealed(json.encode(Line { entry, previous: last }))
+    last = Link { at: before.log_size() + lines.size, size: line.size }
+    lines.add(line)
+  }
+
+  var log = io.open_appender("{folder}/log")
+  log.cut_to(before.log_size())
+  log.add(lines)
+  log.sync()
+
+  save_checkpoint(folder, Checkpoint { state, last })
+}
