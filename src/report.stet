@@ -1,0 +1,58 @@
+// The text that the manager reads.
+import time
+import unicode
+import ./history { Entry, Position }
+import ./menu { Change, Dish }
+import ./state { State }
+
+fn listed(allergens: [Text]) -> Text { allergens.join(", ") }
+
+fn warnings(dish: Dish) -> Text {
+  if dish.allergens.is_empty() { "no warnings" } else { "contains {listed(dish.allergens)}" }
+}
+
+fn differences(before: Dish, after: Dish) -> Text {
+  added = after.allergens.filter(allergen => not before.allergens.has(allergen))
+  dropped = before.allergens.filter(allergen => not after.allergens.has(allergen))
+
+  var parts = List<Text>()
+  if before.price != after.price { parts.push("price {before.price} -> {after.price}") }
+  if not added.is_empty() { parts.push("warning added: {listed(added)}") }
+  if not dropped.is_empty() { parts.push("warning taken off: {listed(dropped)}") }
+  parts.join("; ")
+}
+
+fn change_text(change: Change) -> Text {
+  what = match (change.before, change.after) {
+    (none, some(dish)) => "added at {dish.price} ({warnings(dish)})"
+    (some(dish), none) => "removed (was {dish.price}, {warnings(dish)})"
+    (some(before), some(after)) => differences(before, after)
+    (none, none) => panic("a change always changes something")
+  }
+
+  "{change.name}: {what}"
+}
+
+fn event_text(entry: Entry) -> Text {
+  match entry.event {
+    :promoted => "became the primary"
+    :changed(change) => change_text(change)
+  }
+}
+
+pub fn position_text(position: Position) -> Text {
+  "position {position.number}, term {position.term}"
+}
+
+pub fn committed(entry: Entry) -> Text { "{position_text(entry.position)}: {event_text(entry)}\n" }
+
+pub fn log_line(entry: Entry) -> Text { "{time.format_ms(entry.time)} {committed(entry)}" }
+
+pub fn menu_text(state: State) -> Text {
+  var rows = state.menu.dishes.map((name, dish) => dish_row(name, dish))
+  rows.sort_by(row => unicode.name_key(row[0]))
+  "{state.role.name} at {position_text(state.position)}\n"
+    + unicode.format_table(rows, [:left, :right])
+}
+
+fn dish_row(name: Str, dish: Dish) -> List<Text> { [name, "{dish.price}", warnings(dish)] }
