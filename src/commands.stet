@@ -1,8 +1,9 @@
 // What each command does. Each returns the text to print, once its work is safely on disk.
+import ./fork
 import ./history { Stamp }
 import ./menu { Edit }
 import ./report
-import ./state { NotPrimary }
+import ./state { NotPrimary, Objection }
 import ./store
 
 // The command was understood, but it would break a rule, so nothing was changed.
@@ -40,6 +41,32 @@ pub fn edit_dish(folder: Path, name: Str, request: Edit) -> Text {
   entry = made else return "{name} is already that way\n"
   writer.commit(state, [entry])
   report.committed(entry)
+}
+
+pub fn ship(from: Path, to: Path) -> Text {
+  _ = store.open(from)  // A mistyped source shouldn't leave a new folder behind.
+  writer = store.open_or_create(to)
+
+  // The source is read under the target's lock, so another run can't ship something newer first.
+  source = store.open_to_ship(from)
+  var state = copy writer.snapshot.state()
+  if state.position == source.state().position {
+    return "{to} is already at {report.position_text(state.position)}\n"
+  }
+
+  parting = fork.find(writer.snapshot, source)
+  state.follow(parting) catch Objection(objection) {
+    reason = match objection {
+      :unrelated => "{from} and {to} are different menus, with no history in common"
+      :behind => "{from} is behind {to}, so it has nothing to ship there"
+    }
+
+    fail Refused { reason }
+  }
+
+  text = report.shipped("{to}", parting, state)
+  writer.commit(state, parting.theirs)
+  text
 }
 
 pub fn show_menu(folder: Path) -> Text { report.menu_text(store.open(folder).state()) }

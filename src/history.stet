@@ -13,6 +13,9 @@ pub type Event = promoted | changed(Change)
 
 pub data Entry { position: Position, follows: Position, time: Moment, event: Event }
 
+// The last position that two histories share, and the entries that each has after it, oldest first.
+pub data Fork { shared: Position, ours: List<Entry>, theirs: List<Entry> }
+
 // What a new entry needs from the outside world.
 pub data Stamp { id: Int, time: Moment }
 

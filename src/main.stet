@@ -23,6 +23,7 @@ type Command =
   | warn(dir: cli.File, dish: Name, allergens: Names)  // add allergen warnings to a dish
   | unwarn(dir: cli.File, dish: Name, allergen: Name)  // take a warning off a dish
   | remove(dir: cli.File, dish: Name)  // take a dish off the menu
+  | ship(from: cli.File, to: cli.File)  // bring TO up to date with FROM, creating it if need be
   | menu(dir: cli.File)  // print a copy's role, position and menu
   | log(dir: cli.File)  // print a copy's history
 
@@ -45,6 +46,7 @@ fn run(command: Command) -> Text {
     :warn(dir, dish, allergens) => edit_dish(dir, dish, :warn(allergens_of(allergens)))
     :unwarn(dir, dish, allergen) => edit_dish(dir, dish, :unwarn(allergen_of(allergen)))
     :remove(dir, dish) => edit_dish(dir, dish, :remove)
+    :ship(from, to) => commands.ship(from.path(), to.path())
     :menu(dir) => commands.show_menu(dir.path())
     :log(dir) => commands.show_log(dir.path())
   }

@@ -71,3 +71,33 @@ test "someone else's file named log isn't overwritten" {
     expect read_file("diary/log") == "Dear diary"
   })
 }
+
+test "a terminal gets each change once, from the primary or from another terminal" {
+  with_primary(() => {
+    expect ok("ship a b") == "shipped 2 entries: b is a replica at position 2, term 1\n"
+    _ = ok("warn a Satay peanut")
+    expect ok("menu b") == "replica at position 2, term 1\nSatay  8.50  contains soy\n"
+
+    expect ok("ship a b") == "shipped 1 entry: b is a replica at position 3, term 1\n"
+    expect ok("ship a b") == "b is already at position 3, term 1\n"
+    _ = ok("ship b c")
+    expect ok("menu c") == "replica at position 3, term 1\nSatay  8.50  contains soy, peanut\n"
+    expect ok("log c") == ok("log a")
+    expect_refusal("warn b Satay egg", "b is a replica, and only a primary takes edits")
+  })
+}
+
+test "shipping never takes a copy backward, or to another restaurant's menu" {
+  with_primary(() => {
+    _ = ok("ship a b")
+    expect ok("ship b a") == "a is already at position 2, term 1\n"
+    expect ok("ship a a") == "a is already at position 2, term 1\n"
+    _ = ok("warn a Satay peanut")
+    expect_refusal("ship b a", "b is behind a, so it has nothing to ship there")
+
+    _ = ok("init other")
+    expect_refusal("ship a other", "a and other are different menus, with no history in common")
+    expect_refusal("ship typo a", "typo has no menu")
+    expect ok("menu a") == "primary at position 3, term 1\nSatay  8.50  contains soy, peanut\n"
+  })
+}

@@ -1,7 +1,7 @@
 // The text that the manager reads.
 import time
 import unicode
-import ./history { Entry, Position }
+import ./history { Entry, Fork, Position }
 import ./menu { Change, Dish }
 import ./state { State }
 
@@ -47,6 +47,11 @@ pub fn position_text(position: Position) -> Text {
 pub fn committed(entry: Entry) -> Text { "{position_text(entry.position)}: {event_text(entry)}\n" }
 
 pub fn log_line(entry: Entry) -> Text { "{time.format_ms(entry.time)} {committed(entry)}" }
+
+pub fn shipped(target: Str, fork: Fork, state: State) -> Text {
+  count = fork.theirs.size.with_noun("entry", "entries")
+  "shipped {count}: {target} is a replica at {position_text(state.position)}\n"
+}
 
 pub fn menu_text(state: State) -> Text {
   var rows = state.menu.dishes.map((name, dish) => dish_row(name, dish))

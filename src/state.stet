@@ -1,6 +1,6 @@
 // All that one copy knows, and the only ways in which that can change. Nothing here uses a file.
 import json { Json }
-import ./history { Entry, Position, Stamp }
+import ./history { Entry, Fork, Position, Stamp }
 import ./menu { Edit, Menu }
 
 pub type Role = primary | replica
@@ -14,6 +14,11 @@ pub type State {
 pub State is Json
 
 pub data NotPrimary {}
+
+// Why a copy won't follow another.
+pub type Objection =
+  | unrelated  // They began as different menus.
+  | behind     // The other's history is older.
 
 // An entry doesn't fit the position or the menu that it meets, which only damage can cause.
 pub data Misfit { number: Size }
@@ -45,4 +50,16 @@ pub fn State.promote(edit self, stamp: Stamp) -> Entry {
   @apply(entry)
   @role = :primary
   entry
+}
+
+fn objection_to(fork: Fork) -> Objection? {
+  if fork.ours.is_empty() { return none }
+  if fork.shared == history.beginning { :unrelated } else { :behind }
+}
+
+// Takes on another copy's history, as a replica.
+pub fn State.follow(edit self, fork: Fork) {
+  if objection_to(fork) is some(objection) { fail objection }
+  for entry in fork.theirs { @apply(entry) }
+  @role = :replica
 }

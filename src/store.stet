@@ -96,6 +96,14 @@ pub fn open(folder: Path) -> Snapshot {
   snapshot
 }
 
+// Like `open`, for a copy whose entries will be passed on. Its last writer may not have made the
+// checkpoint durable, and a power cut mustn't leave it with less than it has shipped.
+pub fn open_to_ship(folder: Path) -> Snapshot {
+  snapshot = open(folder)
+  io.sync(folder)
+  snapshot
+}
+
 // The right to commit to a copy once. Other writers wait until it's used or dropped.
 pub type Writer { pub readonly snapshot: Snapshot, lock: io.Lock }
 
