@@ -58,6 +58,9 @@ pub fn ship(from: Path, to: Path) -> Text {
   state.follow(parting) catch Objection(objection) {
     reason = match objection {
       :unrelated => "{from} and {to} are different menus, with no history in common"
+      :superseded => "{from} is in an earlier term than {to}. Ship the current primary to {from}"
+      :rival => "{from} and {to} have different histories in the same term. Choose one with "
+        + "`promote WINNER --over LOSER`, and ship from the winner"
       :behind => "{from} is behind {to}, so it has nothing to ship there"
     }
 
@@ -67,6 +70,19 @@ pub fn ship(from: Path, to: Path) -> Text {
   text = report.shipped("{to}", parting, state)
   writer.commit(state, parting.theirs)
   text
+}
+
+pub fn promote(folder: Path, rival: Path?) -> Text {
+  writer = store.open_to_write(folder)
+  var state = copy writer.snapshot.state()
+  rival_term = if rival is some(other) { store.open(other).state().position.term } else { 0 }
+  if state.role is :primary and state.position.term > rival_term {
+    return "{folder} is already a primary, at {report.position_text(state.position)}\n"
+  }
+
+  entry = state.promote(new_stamp(), rival_term)
+  writer.commit(state, [entry])
+  report.committed(entry)
 }
 
 pub fn show_menu(folder: Path) -> Text { report.menu_text(store.open(folder).state()) }

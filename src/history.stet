@@ -29,5 +29,7 @@ pub fn Position.next_entry(self, term: Size, stamp: Stamp, take event: Event) ->
 }
 
 pub fn Entry.comes_right_after(self, position: Position) -> Bool {
-  @follows == position and @position.number - 1 == position.number
+  @follows == position
+    and @position.number - 1 == position.number
+    and @position.term >= position.term
 }

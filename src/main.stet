@@ -24,10 +24,16 @@ type Command =
   | unwarn(dir: cli.File, dish: Name, allergen: Name)  // take a warning off a dish
   | remove(dir: cli.File, dish: Name)  // take a dish off the menu
   | ship(from: cli.File, to: cli.File)  // bring TO up to date with FROM, creating it if need be
+  | promote(dir: cli.File, Promotion)  // make a replica the primary
   | menu(dir: cli.File)  // print a copy's role, position and menu
   | log(dir: cli.File)  // print a copy's history
 
+data Promotion {
+  over: cli.File?,  // outrank this copy too, if it was promoted without DIR's knowing
+}
+
 Command is cli.Cli
+Promotion is cli.Cli { over as "--over OTHER" }
 
 // "Peanut" and "peanut" are one warning.
 fn allergen_of(typed: Str) -> Text { unicode.name_key(typed) }
@@ -47,6 +53,7 @@ fn run(command: Command) -> Text {
     :unwarn(dir, dish, allergen) => edit_dish(dir, dish, :unwarn(allergen_of(allergen)))
     :remove(dir, dish) => edit_dish(dir, dish, :remove)
     :ship(from, to) => commands.ship(from.path(), to.path())
+    :promote(dir, promotion) => commands.promote(dir.path(), promotion.over?.path())
     :menu(dir) => commands.show_menu(dir.path())
     :log(dir) => commands.show_log(dir.path())
   }

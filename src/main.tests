@@ -101,3 +101,25 @@ test "shipping never takes a copy backward, or to another restaurant's menu" {
     expect ok("menu a") == "primary at position 3, term 1\nSatay  8.50  contains soy, peanut\n"
   })
 }
+
+test "a promoted replica takes edits, and the old primary follows it" {
+  with_primary(() => {
+    _ = ok("ship a b")
+    expect ok("promote b") == "position 3, term 2: became the primary\n"
+    expect ok("promote b") == "b is already a primary, at position 3, term 2\n"
+    _ = ok("warn b Satay peanut")
+
+    expect ok("ship b a") == "shipped 2 entries: a is a replica at position 4, term 2\n"
+    expect_refusal("warn a Satay egg", "a is a replica, and only a primary takes edits")
+    expect_refusal("promote nowhere", "nowhere has no menu")
+  })
+}
+
+test "a replaced primary can't overwrite a later term, however long its log is" {
+  with_primary(() => {
+    _ = ok("ship a b")
+    _ = ok("promote b")
+    for price in 1..5 { _ = ok("price a Satay {price}") }
+    expect_refusal("ship a b", "a is in an earlier term than b. Ship the current primary to a")
+  })
+}

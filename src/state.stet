@@ -17,8 +17,10 @@ pub data NotPrimary {}
 
 // Why a copy won't follow another.
 pub type Objection =
-  | unrelated  // They began as different menus.
-  | behind     // The other's history is older.
+  | unrelated   // They began as different menus.
+  | superseded  // The other is in an earlier term.
+  | behind      // The other has only a part of this copy's history.
+  | rival       // Each has entries that the other lacks, and neither outranks the other.
 
 // An entry doesn't fit the position or the menu that it meets, which only damage can cause.
 pub data Misfit { number: Size }
@@ -44,17 +46,21 @@ pub fn State.edit_dish(edit self, name: Str, request: Edit, stamp: Stamp) -> Ent
   entry
 }
 
-// Makes this copy the primary of a new term, and returns the entry that records it.
-pub fn State.promote(edit self, stamp: Stamp) -> Entry {
-  entry = @position.next_entry(@position.term + 1, stamp, :promoted)
+// Makes this copy the primary of a new term, and returns the entry that records it. The term is
+// above both its own and `rival_term`.
+pub fn State.promote(edit self, stamp: Stamp, rival_term: Size = 0) -> Entry {
+  entry = @position.next_entry(max(@position.term, rival_term) + 1, stamp, :promoted)
   @apply(entry)
   @role = :primary
   entry
 }
 
 fn objection_to(fork: Fork) -> Objection? {
-  if fork.ours.is_empty() { return none }
-  if fork.shared == history.beginning { :unrelated } else { :behind }
+  ours = try fork.ours.last()
+  theirs = fork.theirs.last()?.position else fork.shared
+  if fork.shared == history.beginning { return :unrelated }
+  if theirs.term < ours.position.term { return :superseded }
+  if fork.theirs.is_empty() { :behind } else { :rival }
 }
 
 // Takes on another copy's history, as a replica.
