@@ -67,7 +67,7 @@ pub fn ship(from: Path, to: Path) -> Text {
     fail Refused { reason }
   }
 
-  text = report.shipped("{to}", parting, state)
+  text = report.shipped("{to}", parting, writer.snapshot.state(), state)
   writer.commit(state, parting.theirs)
   text
 }
@@ -86,6 +86,8 @@ pub fn promote(folder: Path, rival: Path?) -> Text {
 }
 
 pub fn show_menu(folder: Path) -> Text { report.menu_text(store.open(folder).state()) }
+
+pub fn show_stranded(folder: Path) -> Text { report.stranded_text(store.open(folder).state()) }
 
 pub fn show_log(folder: Path) -> Text {
   var text = ""

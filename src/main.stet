@@ -27,6 +27,7 @@ type Command =
   | promote(dir: cli.File, Promotion)  // make a replica the primary
   | menu(dir: cli.File)  // print a copy's role, position and menu
   | log(dir: cli.File)  // print a copy's history
+  | stranded(dir: cli.File)  // print the changes that a copy undid and set aside
 
 data Promotion {
   over: cli.File?,  // outrank this copy too, if it was promoted without DIR's knowing
@@ -55,6 +56,7 @@ fn run(command: Command) -> Text {
     :ship(from, to) => commands.ship(from.path(), to.path())
     :promote(dir, promotion) => commands.promote(dir.path(), promotion.over?.path())
     :menu(dir) => commands.show_menu(dir.path())
+    :stranded(dir) => commands.show_stranded(dir.path())
     :log(dir) => commands.show_log(dir.path())
   }
 }

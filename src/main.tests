@@ -1,6 +1,6 @@
 // These tests run the real main on a simulated machine.
 import server/scenarios { read_file, run_command, write_file }
-import ./scene { expect_refusal, ok }
+import ./scene { copy_folder, expect_refusal, ok, untimed }
 
 with scenarios
 
@@ -34,7 +34,7 @@ test "a manager edits dishes and reads the menu" {
 
 test "the log lists the history, oldest first" {
   with_primary(() => {
-    expect ok("log a").lines().map(line => line.cut(' ').1 else "") == [
+    expect untimed(ok("log a")) == [
       "position 1, term 1: became the primary",
       "position 2, term 1: Satay: added at 8.50 (contains soy)",
     ]
@@ -121,5 +121,80 @@ test "a replaced primary can't overwrite a later term, however long its log is" 
     _ = ok("promote b")
     for price in 1..5 { _ = ok("price a Satay {price}") }
     expect_refusal("ship a b", "a is in an earlier term than b. Ship the current primary to a")
+  })
+}
+
+// Leaves a with a peanut warning that nobody received, and b as the new primary. Both have entries
+// numbered 3 and 4.
+fn with_failover(story: fn()) {
+  with_primary(() => {
+    for command in [
+      "ship a b",
+      "warn a Satay peanut",
+      "price a Satay 9",
+      "promote b",
+      "add b Soup 4",
+    ] {
+      _ = ok(command)
+    }
+
+    story()
+  })
+}
+
+test "a returning primary undoes its stranded changes, sets them aside and follows" {
+  with_failover(() => {
+    expect ok("stranded a") == "no stranded changes\n"
+    shipped = untimed(ok("ship b a"))
+    expect shipped == [
+      "the histories parted after position 2, term 1",
+      "undid and set aside 2 stranded changes:",
+      "#1 position 3, term 1: Satay: warning added: peanut",
+      "#2 position 4, term 1: Satay: price 8.50 -> 9.00",
+      "shipped 2 entries: a is a replica at position 4, term 2",
+    ]
+    expect ok("log a") == ok("log b")
+    expect ok("menu a").lines()[1..3] == ok("menu b").lines()[1..]
+
+    _ = ok("price b Soup 5")
+    expect ok("ship b a") == "shipped 1 entry: a is a replica at position 5, term 2\n"
+    expect untimed(ok("stranded a")) == shipped[2..4]
+  })
+}
+
+test "a terminal that got further than the new primary sets its extra changes aside too" {
+  with_failover(() => {
+    _ = ok("ship a c")
+    _ = ok("ship b c")
+    _ = ok("ship b a")
+    expect ok("stranded c") == ok("stranded a") and ok("log c") == ok("log b")
+  })
+}
+
+const rivals = "b and c have different histories in the same term. Choose one with "
+  + "`promote WINNER --over LOSER`, and ship from the winner"
+
+test "the manager chooses between two replicas that were promoted to the same term" {
+  with_primary(() => {
+    for command in ["ship a b", "ship a c", "promote b", "promote c", "warn c Satay peanut"] {
+      _ = ok(command)
+    }
+
+    expect_refusal("ship b c", rivals)
+    expect ok("promote b --over c") == "position 4, term 3: became the primary\n"
+    _ = ok("ship b c")
+    expect untimed(ok("stranded c")) == ["#1 position 4, term 2: Satay: warning added: peanut"]
+  })
+}
+
+test "a primary restored from a backup is told apart, with the same numbers in the same term" {
+  with_primary(() => {
+    copy_folder("a", "b")
+    for command in ["warn a Satay peanut", "ship a c", "price b Satay 9"] { _ = ok(command) }
+    expect_refusal("ship b c", rivals)
+
+    _ = ok("promote b --over c")
+    _ = ok("ship b c")
+    expect untimed(ok("stranded c")) == ["#1 position 3, term 1: Satay: warning added: peanut"]
   })
 }

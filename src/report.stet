@@ -3,7 +3,7 @@ import time
 import unicode
 import ./history { Entry, Fork, Position }
 import ./menu { Change, Dish }
-import ./state { State }
+import ./state { State, Stranded }
 
 fn listed(allergens: [Text]) -> Text { allergens.join(", ") }
 
@@ -48,9 +48,31 @@ pub fn committed(entry: Entry) -> Text { "{position_text(entry.position)}: {even
 
 pub fn log_line(entry: Entry) -> Text { "{time.format_ms(entry.time)} {committed(entry)}" }
 
-pub fn shipped(target: Str, fork: Fork, state: State) -> Text {
+fn stranded_lines(changes: [Stranded]) -> Text {
+  changes.map(change => "#{change.number} {log_line(change.entry)}").join("")
+}
+
+pub fn stranded_text(state: State) -> Text {
+  if state.stranded.is_empty() { "no stranded changes\n" } else { stranded_lines(state.stranded) }
+}
+
+pub fn shipped(target: Str, fork: Fork, before: State, after: State) -> Text {
+  var text = ""
+  if not fork.ours.is_empty() {
+    text.add("the histories parted after {position_text(fork.shared)}\n")
+  }
+
+  set_aside = after.stranded[before.stranded.size..]
+  if not set_aside.is_empty() {
+    text.add("undid and set aside {stranded_count(set_aside)}:\n{stranded_lines(set_aside)}")
+  }
+
   count = fork.theirs.size.with_noun("entry", "entries")
-  "shipped {count}: {target} is a replica at {position_text(state.position)}\n"
+  text + "shipped {count}: {target} is a replica at {position_text(after.position)}\n"
+}
+
+fn stranded_count(changes: [Stranded]) -> Text {
+  changes.size.with_noun("stranded change", "stranded changes")
 }
 
 pub fn menu_text(state: State) -> Text {

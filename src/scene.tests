@@ -1,5 +1,6 @@
 // Helpers for the tests that run the real main on a simulated machine.
-import server/scenarios { CommandResult, run_command }
+import time
+import server/scenarios { CommandResult, read_file_bytes, run_command, write_file }
 
 // Runs a command that has to succeed, and returns what it printed.
 pub fn ok(arguments: Str) -> Text {
@@ -10,4 +11,15 @@ pub fn ok(arguments: Str) -> Text {
 
 pub fn expect_refusal(arguments: Str, reason: Str) {
   expect run_command(arguments) == CommandResult { exit_code: 1, stderr: "menulog: {reason}\n" }
+}
+
+// Leaves out the time at which each entry was made.
+pub fn untimed(output: Str) -> List<Text> {
+  output.lines().map(line => line.split(' ').filter(word => time.parse(word) is none).join(" "))
+}
+
+pub fn copy_folder(from: Str, to: Str) {
+  for name in ["checkpoint", "log"] {
+    write_file("{to}/{name}", read_file_bytes("{from}/{name}") else panic("a copy has both files"))
+  }
 }

@@ -5,10 +5,16 @@ import ./menu { Edit, Menu }
 
 pub type Role = primary | replica
 
+// A change that was undone. Its number is its own, since two stranded changes may have had the same
+// number in the log.
+pub data Stranded { number: Size, entry: Entry }
+
 pub type State {
   pub readonly role: Role = :replica,
   pub readonly position: Position = history.beginning,
   pub readonly menu: Menu = Menu {},
+  pub readonly stranded: List<Stranded> = [],
+  pub readonly stranded_ever: Size = 0,  // This counts the dismissed ones too.
 }
 
 pub State is Json
@@ -60,12 +66,32 @@ fn objection_to(fork: Fork) -> Objection? {
   theirs = fork.theirs.last()?.position else fork.shared
   if fork.shared == history.beginning { return :unrelated }
   if theirs.term < ours.position.term { return :superseded }
+  if theirs.term > ours.position.term { return none }
   if fork.theirs.is_empty() { :behind } else { :rival }
 }
 
-// Takes on another copy's history, as a replica.
+// Moves back by one entry.
+fn State.undo(edit self, entry: Entry) {
+  misfit = Misfit { number: entry.position.number }
+  if entry.position != @position { fail misfit }
+  if entry.event is :changed(change) and not @menu.undo(change) { fail misfit }
+  @position = entry.follows
+}
+
+fn State.set_aside(edit self, entries: [Entry]) {
+  for entry in entries {
+    if entry.event is not :changed(_) { continue }
+    @stranded_ever += 1
+    @stranded.push(Stranded { number: @stranded_ever, entry })
+  }
+}
+
+// Takes on another copy's history, as a replica. Changes that only this copy has are set aside and
+// undone first. After a Misfit the state is partly changed, and has to be thrown away.
 pub fn State.follow(edit self, fork: Fork) {
   if objection_to(fork) is some(objection) { fail objection }
+  @set_aside(fork.ours)
+  for entry in reverse fork.ours { @undo(entry) }
   for entry in fork.theirs { @apply(entry) }
   @role = :replica
 }

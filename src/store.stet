@@ -134,8 +134,22 @@ fn save_checkpoint(folder: Path, checkpoint: Checkpoint) {
   io.save("{folder}/checkpoint", seal.sealed(json.encode(checkpoint)))
 }
 
-// Adds entries to the log, and makes `state` the copy's state, all or nothing.
+// Finds the line of a position in this copy's history.
+fn Snapshot.link_to(self, position: Position) -> Link? {
+  var cursor = @cursor()
+  while cursor.position != position {
+    _ = cursor.step_back() else panic("new entries follow a position that the copy has")
+  }
+
+  cursor.link
+}
+
+// Adds entries to the log, and makes `state` the copy's state, all or nothing. If the entries
+// follow an earlier position than the copy's, those in between leave its history, but stay in the
+// file.
 pub fn Writer.commit(take self, take state: State, entries: [Entry]) {
+  require entries.last()?.position == state.position
+
   folder = @snapshot.folder
   before = @snapshot.checkpoint
 
@@ -143,7 +157,7 @@ pub fn Writer.commit(take self, take state: State, entries: [Entry]) {
   // crashed.
   if before.state.is_empty() { save_checkpoint(folder, before) }
 
-  var lines = "", last = before.last
+  var lines = "", last = @snapshot.link_to(entries[0].follows)
   for entry in entries {
     line = seal.sealed(json.encode(Line { entry, previous: last }))
     last = Link { at: before.log_size() + lines.size, size: line.size }
