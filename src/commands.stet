@@ -85,6 +85,20 @@ pub fn promote(folder: Path, rival: Path?) -> Text {
   report.committed(entry)
 }
 
+pub fn dismiss(folder: Path, numbers: [Size]) -> Text {
+  writer = store.open_to_write(folder)
+  var state = copy writer.snapshot.state()
+  for number in numbers {
+    state.dismiss(number) catch _ {
+      fail Refused { reason: "{folder} has no stranded change #{number}" }
+    }
+  }
+
+  text = "{report.stranded_count(state.stranded)} left\n"
+  writer.commit_in_place(state)
+  text
+}
+
 pub fn show_menu(folder: Path) -> Text { report.menu_text(store.open(folder).state()) }
 
 pub fn show_stranded(folder: Path) -> Text { report.stranded_text(store.open(folder).state()) }

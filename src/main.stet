@@ -10,6 +10,7 @@ import ./store
 
 type Name = Text where is_name(it), "can't be blank or have control characters"
 type Names = List<Name> where it.size > 0
+type Numbers = List<Size> where it.size > 0
 
 fn is_name(text: Str) -> Bool {
   not unicode.trim(text).is_empty() and not text.char_list().any(c => c.is_unsafe_to_print())
@@ -28,6 +29,7 @@ type Command =
   | menu(dir: cli.File)  // print a copy's role, position and menu
   | log(dir: cli.File)  // print a copy's history
   | stranded(dir: cli.File)  // print the changes that a copy undid and set aside
+  | dismiss(dir: cli.File, numbers: Numbers)  // drop stranded changes that you've dealt with
 
 data Promotion {
   over: cli.File?,  // outrank this copy too, if it was promoted without DIR's knowing
@@ -57,6 +59,7 @@ fn run(command: Command) -> Text {
     :promote(dir, promotion) => commands.promote(dir.path(), promotion.over?.path())
     :menu(dir) => commands.show_menu(dir.path())
     :stranded(dir) => commands.show_stranded(dir.path())
+    :dismiss(dir, numbers) => commands.dismiss(dir.path(), numbers)
     :log(dir) => commands.show_log(dir.path())
   }
 }

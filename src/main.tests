@@ -162,6 +162,50 @@ test "a returning primary undoes its stranded changes, sets them aside and follo
   })
 }
 
+test "the menu shows a set-aside warning until it's entered again" {
+  with_failover(() => {
+    _ = ok("ship b a")
+    expect ok("menu a") == """
+      replica at position 4, term 2
+      Satay  8.50  contains soy
+      Soup   4.00  no warnings
+      ! 2 stranded changes for the manager to read
+      ! Satay may contain peanut: that warning was set aside (#1)
+
+      """
+
+    _ = ok("warn b Satay peanut")
+    _ = ok("ship b a")
+    expect ok("menu a").lines()[3..] == ["! 2 stranded changes for the manager to read"]
+  })
+}
+
+test "a stranded dish's warning is shown if the new primary added the dish without it" {
+  with_primary(() => {
+    for command in ["ship a b", "add a Curry 9 peanut", "promote b", "add b curry 9", "ship b a"] {
+      _ = ok(command)
+    }
+
+    expect ok("menu a").contains("! Curry may contain peanut")
+    _ = ok("warn b curry peanut")
+    _ = ok("ship b a")
+    expect not ok("menu a").contains("may contain")
+  })
+}
+
+test "the manager dismisses stranded changes by number" {
+  with_failover(() => {
+    _ = ok("ship b a")
+    expect_refusal("dismiss a 1 3", "a has no stranded change #3")
+    expect ok("dismiss a 2") == "1 stranded change left\n"
+    expect ok("dismiss a 2") == "1 stranded change left\n"
+    expect ok("menu a").contains("! Satay may contain peanut")
+
+    expect ok("dismiss a 1") == "0 stranded changes left\n"
+    expect not ok("menu a").contains("!")
+  })
+}
+
 test "a terminal that got further than the new primary sets its extra changes aside too" {
   with_failover(() => {
     _ = ok("ship a c")

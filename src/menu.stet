@@ -56,6 +56,11 @@ pub fn edited(dish: Dish?, request: Edit) -> Dish? {
   }
 }
 
+pub fn Change.added_warnings(self) -> List<Text> {
+  dish = @after else return []
+  dish.allergens.filter(allergen => not warns_of(@before, allergen))
+}
+
 pub fn Menu.dish(self, name: Str) -> Dish? { @dishes.get(name) }
 
 // Returns the name as the menu spells it, so that "satay" can't become a second Satay that lacks

@@ -71,7 +71,7 @@ pub fn shipped(target: Str, fork: Fork, before: State, after: State) -> Text {
   text + "shipped {count}: {target} is a replica at {position_text(after.position)}\n"
 }
 
-fn stranded_count(changes: [Stranded]) -> Text {
+pub fn stranded_count(changes: [Stranded]) -> Text {
   changes.size.with_noun("stranded change", "stranded changes")
 }
 
@@ -80,6 +80,20 @@ pub fn menu_text(state: State) -> Text {
   rows.sort_by(row => unicode.name_key(row[0]))
   "{state.role.name} at {position_text(state.position)}\n"
     + unicode.format_table(rows, [:left, :right])
+    + alerts(state)
+}
+
+// Whoever reads a menu has to learn that something was set aside, without having to ask.
+fn alerts(state: State) -> Text {
+  if state.stranded.is_empty() { return "" }
+
+  var text = "! {stranded_count(state.stranded)} for the manager to read\n"
+  for warning in state.missing_warnings() {
+    text.add("! {warning.dish} may contain {warning.allergen}: ")
+    text.add("that warning was set aside (#{warning.number})\n")
+  }
+
+  text
 }
 
 fn dish_row(name: Str, dish: Dish) -> List<Text> { [name, "{dish.price}", warnings(dish)] }

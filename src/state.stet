@@ -21,6 +21,11 @@ pub State is Json
 
 pub data NotPrimary {}
 
+pub data NoSuchStranded { number: Size }
+
+// A warning that a stranded change added, and that the menu doesn't have now.
+pub data MissingWarning { number: Size, dish: Text, allergen: Text }
+
 // Why a copy won't follow another.
 pub type Objection =
   | unrelated   // They began as different menus.
@@ -94,4 +99,23 @@ pub fn State.follow(edit self, fork: Fork) {
   for entry in reverse fork.ours { @undo(entry) }
   for entry in fork.theirs { @apply(entry) }
   @role = :replica
+}
+
+// Drops a stranded change that the manager has dealt with. Dismissing one again does nothing.
+pub fn State.dismiss(edit self, number: Size) {
+  if not (1 <= number <= @stranded_ever) { fail NoSuchStranded { number } }
+  @stranded.retain(change => change.number != number)
+}
+
+pub fn State.missing_warnings(self) -> List<MissingWarning> {
+  var missing = List<MissingWarning>()
+  for stranded in @stranded {
+    :changed(change) = stranded.entry.event else continue
+    for allergen in change.added_warnings() {
+      if menu.warns_of(@menu.dish(@menu.spelling_of(change.name)), allergen) { continue }
+      missing.push(MissingWarning { number: stranded.number, dish: change.name, allergen })
+    }
+  }
+
+  missing
 }

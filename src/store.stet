@@ -171,3 +171,10 @@ pub fn Writer.commit(take self, take state: State, entries: [Entry]) {
 
   save_checkpoint(folder, Checkpoint { state, last })
 }
+
+// Saves a state that's at the same position as before, and so has no new entries.
+pub fn Writer.commit_in_place(take self, take state: State) {
+  require state.position == @snapshot.state().position
+
+  save_checkpoint(@snapshot.folder, Checkpoint { ..@snapshot.checkpoint, state })
+}
