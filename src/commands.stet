@@ -3,7 +3,7 @@ import ./fork
 import ./history { Stamp }
 import ./menu { Edit }
 import ./report
-import ./state { NotPrimary, Objection }
+import ./state { NotPrimary, Objection, State }
 import ./store
 
 // The command was understood, but it would break a rule, so nothing was changed.
@@ -107,4 +107,16 @@ pub fn show_log(folder: Path) -> Text {
   var text = ""
   for entry in store.open(folder).entries() { text.add(report.log_line(entry)) }
   text
+}
+
+// Other commands read only the part of the log that they need. This replays all of it.
+pub fn check(folder: Path) -> Text {
+  snapshot = store.open(folder)
+  var replayed = State.new()
+  for entry in snapshot.entries() { replayed.apply(entry) }
+  if replayed.menu != snapshot.state().menu {
+    fail store.Damaged { folder: "{folder}", detail: "its menu isn't the one that its log gives" }
+  }
+
+  "the menu matches the log at {report.position_text(replayed.position)}\n"
 }

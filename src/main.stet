@@ -30,6 +30,7 @@ type Command =
   | log(dir: cli.File)  // print a copy's history
   | stranded(dir: cli.File)  // print the changes that a copy undid and set aside
   | dismiss(dir: cli.File, numbers: Numbers)  // drop stranded changes that you've dealt with
+  | check(dir: cli.File)  // replay a copy's whole log, and compare that with its menu
 
 data Promotion {
   over: cli.File?,  // outrank this copy too, if it was promoted without DIR's knowing
@@ -60,6 +61,7 @@ fn run(command: Command) -> Text {
     :menu(dir) => commands.show_menu(dir.path())
     :stranded(dir) => commands.show_stranded(dir.path())
     :dismiss(dir, numbers) => commands.dismiss(dir.path(), numbers)
+    :check(dir) => commands.check(dir.path())
     :log(dir) => commands.show_log(dir.path())
   }
 }

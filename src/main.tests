@@ -1,5 +1,6 @@
 // These tests run the real main on a simulated machine.
-import server/scenarios { read_file, run_command, write_file }
+import server/scenarios { read_file, read_file_bytes, run_command, write_file }
+import ./seal
 import ./scene { copy_folder, expect_refusal, ok, untimed }
 
 with scenarios
@@ -240,5 +241,49 @@ test "a primary restored from a backup is told apart, with the same numbers in t
     _ = ok("promote b --over c")
     _ = ok("ship b c")
     expect untimed(ok("stranded c")) == ["#1 position 3, term 1: Satay: warning added: peanut"]
+  })
+}
+
+type Thousandths = Int where 0 <= it < 1000
+
+test "damage to any byte is reported, and is never shown or shipped" (
+  is_in_log: Bool,
+  thousandths: Thousandths,
+  new_byte: u8?,
+) {
+  with_primary(() => {
+    last_line_at = (read_file("a/log") else panic("a copy has a log")).size
+    _ = ok("warn a Satay peanut")
+    expect ok("check a") == "the menu matches the log at position 3, term 1\n"
+    true_menu = ok("menu a")
+
+    path = if is_in_log { "a/log" } else { "a/checkpoint" }
+    var bytes = read_file_bytes(path) else panic("a copy has both files")
+    at = bytes.size * thousandths / 1000
+    if new_byte == bytes[at] { return }
+    if new_byte is some(byte) { bytes[at] = byte } else { bytes.truncate(at) }
+    write_file(path, bytes)
+
+    for command in ["check a", "log a", "ship a b"] {
+      outcome = run_command(command)
+      expect outcome.exit_code == 3 and outcome.stdout == ""
+      expect outcome.stderr.starts_with("menulog: a is damaged")
+    }
+
+    expect_refusal("menu b", "b has no menu")
+
+    // The menu needs only the checkpoint and the log's last line.
+    is_before_last_line = is_in_log and new_byte is not none and at < last_line_at
+    expect run_command("menu a").stdout == if is_before_last_line { true_menu } else { "" }
+  })
+}
+
+test "check notices a checkpoint that's intact but disagrees with the log" {
+  with_primary(() => {
+    line = read_file("a/checkpoint") else panic("a copy has a checkpoint")
+    contents = seal.unsealed(line) else panic("it's intact")
+    write_file("a/checkpoint", seal.sealed(contents.utf8_lossy().replace("soy", "egg")))
+    expect run_command("check a").stderr
+      == "menulog: a is damaged: its menu isn't the one that its log gives\n"
   })
 }
