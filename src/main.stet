@@ -73,7 +73,7 @@ fn report_error(exit_code: u8, message: Str) -> u8 {
   io.report(exit_code, "menulog: {system.unquoted_line(message)}")
 }
 
-fn main() -> u8 {
+pub fn main() -> u8 {
   command = cli.read<Command>("menulog") catch e { return cli.report(e) }
   output = run(command) catch e {
     return match e {

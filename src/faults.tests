@@ -1,0 +1,116 @@
+// Kills, power cuts, failing disks, and commands that run at the same time.
+import tasks
+import server/scenarios { check_all_or_nothing, check_concurrent, power_loss, run_command }
+import ./main
+import ./scene { ok }
+
+with scenarios
+
+// b has taken over from a, which has a warning that only the terminal c received. c has already
+// set it aside.
+fn with_failover(story: fn()) {
+  scenarios.run(main.main, autostart: false, () => {
+    for command in [
+      "init a",
+      "add a Satay 8.50 soy",
+      "ship a b",
+      "warn a Satay peanut",
+      "ship a c",
+      "promote b",
+      "ship b c",
+      "add b Soup 4 celery",
+    ] {
+      _ = ok(command)
+    }
+
+    story()
+  })
+}
+
+fn check_write(command: Str, folder: Str) {
+  reads: List<Text> = ["menu {folder}", "stranded {folder}", "check {folder}"]
+
+  // A new entry has a random id, so the files differ from run to run. `check` reads them in full.
+  files: List<Text> = ["{folder}/log", "{folder}/checkpoint"]
+  with_failover(() => check_all_or_nothing(command, reads: reads, ignored_files: files))
+}
+
+test "whatever fails, init is all or nothing" {
+  set_time_limit(120s)
+  check_write("init new", "new")
+}
+
+test "whatever fails, an edit is all or nothing" {
+  set_time_limit(120s)
+  check_write("warn b Satay egg", "b")
+}
+
+test "whatever fails, a first shipment is all or nothing" {
+  set_time_limit(120s)
+  check_write("ship b new", "new")
+}
+
+test "whatever fails, a later shipment is all or nothing" {
+  set_time_limit(120s)
+  check_write("ship b c", "c")
+}
+
+test "whatever fails, a primary's return is all or nothing" {
+  set_time_limit(120s)
+  check_write("ship b a", "a")
+}
+
+test "whatever fails, a promotion is all or nothing" {
+  set_time_limit(120s)
+  check_write("promote c", "c")
+}
+
+test "whatever fails, a dismissal is all or nothing" {
+  set_time_limit(120s)
+  check_write("dismiss c 1", "c")
+}
+
+test "a primary never loses a change that it has shipped" {
+  set_time_limit(120s)
+  with_failover(() => {
+    _ = simulate(() => run_command("warn b Satay egg"))
+    _ = ok("ship b c")
+    power_loss()
+    expect ok("log b") == ok("log c")
+  })
+}
+
+table Pair         | first: Str         | second: Str {
+  two_inits        | "init new"         | "init new"
+  two_edits        | "warn b Satay egg" | "price b Satay 9"
+  edit_and_read    | "warn b Satay egg" | "menu b"
+  edit_and_ship    | "warn b Satay egg" | "ship b c"
+  edit_and_rejoin  | "warn a Satay egg" | "ship b a"
+  read_and_rejoin  | "check a"          | "ship b a"
+  two_first_ships  | "ship a new"       | "ship b new"
+  opposite_ships   | "ship a b"         | "ship b a"
+  promote_and_ship | "promote c"        | "ship b c"
+  dismiss_and_ship | "dismiss c 1"      | "ship b c"
+}
+
+test "two commands at once act as if one ran after the other" {
+  set_time_limit(120s)
+  pair = each(Pair.all)
+  (first, second) = each((pair.first, pair.second), (pair.second, pair.first))
+  reads: List<Text> = ["menu a", "menu b", "menu c", "menu new"]
+  with_failover(() => check_concurrent(first, second, reads: reads))
+}
+
+test "managers and shippers who all work at once lose no warning" {
+  set_time_limit(120s)
+  with_failover(() => {
+    _ = simulate(only: [], () => tasks.map(["egg", "fish", "milk"], allergen => {
+      _ = ok("warn b Soup {allergen}")
+      _ = ok("ship b a")
+    }))
+
+    expect ok("check a") == "the menu matches the log at position 7, term 2\n"
+    expect ["egg", "fish", "milk"].all(allergen => ok("menu a").contains(allergen))
+    expect ok("stranded a").lines().size == 1
+  })
+}
