@@ -23,6 +23,17 @@ expect_exit 0 "$PROGRAM" add office 'Chicken satay' 8.50 peanut
 expect_exit 0 "$PROGRAM" menu office
 expect_text out 'Chicken satay  8.50  contains peanut'
 
+expect_exit 0 "$PROGRAM" ship office till
+expect_exit 0 "$PROGRAM" warn office 'chicken satay' sesame
+expect_exit 0 "$PROGRAM" promote till
+expect_exit 0 "$PROGRAM" price till 'Chicken satay' 9
+expect_exit 1 "$PROGRAM" ship office till
+expect_exit 0 "$PROGRAM" ship till office
+expect_text out 'Chicken satay: warning added: sesame'
+expect_exit 0 "$PROGRAM" menu office
+expect_text out 'Chicken satay  9.00  contains peanut'
+expect_text out '! Chicken satay may contain sesame'
+
 expect_exit 1 "$PROGRAM" menu missing
 expect_text err 'missing has no menu'
 

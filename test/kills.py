@@ -1,0 +1,48 @@
+#!/usr/bin/env python3
+"""Fails over again and again on a real disk, and sends SIGKILL to each command at a random time."""
+import os
+import random
+import subprocess
+import time
+
+PROGRAM = os.environ["PROGRAM"]
+ROUNDS = 100
+
+
+def run(*arguments):
+    return subprocess.run([PROGRAM, *arguments], check=True, stdout=subprocess.PIPE, text=True).stdout
+
+
+def kill_and_repeat(folder, *arguments):
+    """The killed command has to leave the folder as it was, or as a finished command leaves it."""
+    before = run("menu", folder)
+    process = subprocess.Popen([PROGRAM, *arguments], stdout=subprocess.DEVNULL)
+    time.sleep(random.uniform(0, command_time))
+    process.kill()
+    process.wait()
+
+    run("check", folder)
+    interrupted = run("menu", folder)
+    run(*arguments)
+    assert interrupted in (before, run("menu", folder)), (arguments, interrupted)
+
+
+primary, standby = "a", "b"
+run("init", primary)
+start = time.monotonic()
+run("add", primary, "Satay", "8.50")
+command_time = time.monotonic() - start
+run("ship", primary, standby)
+
+for turn in range(ROUNDS):
+    kill_and_repeat(primary, "price", primary, "Satay", str(turn))
+    kill_and_repeat(standby, "ship", primary, standby)
+    kill_and_repeat(primary, "warn", primary, "Satay", f"nut-{turn}")
+    kill_and_repeat(standby, "promote", standby)
+    kill_and_repeat(primary, "ship", standby, primary)
+    primary, standby = standby, primary
+
+assert run("log", "a") == run("log", "b")
+assert len(run("log", "a").splitlines()) == 2 + 2 * ROUNDS
+stranded = [line.split()[-1] for line in (run("stranded", "a") + run("stranded", "b")).splitlines()]
+assert sorted(stranded) == sorted(f"nut-{turn}" for turn in range(ROUNDS)), stranded
