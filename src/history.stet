@@ -1,6 +1,6 @@
 // The entries of a log, and the positions that tell one history from another.
 import json { Json }
-import ./menu { Change }
+import ./menu { Change, Dish, warns_of }
 
 // A point in one history. Two copies can each write an entry with the same number, even in the same
 // term, so every entry also gets a random id.
@@ -32,4 +32,53 @@ pub fn Entry.comes_right_after(self, position: Position) -> Bool {
   @follows == position
     and @position.number - 1 == position.number
     and @position.term >= position.term
+}
+
+// The rest of this file defines the terms that claims use.
+
+// Whether the entries lead from one position to another, one number at a time.
+pub spec fn lead(from: Position, entries: [Entry], to: Position) -> Bool {
+  (if entries.size == 0 {
+    from == to
+  } else {
+    entries[0].follows == from and entries[entries.size - 1].position == to
+  })
+    and (every i in 1..entries.size { entries[i].follows == entries[i - 1].position })
+    and every i in 0..entries.size { entries[i].position.number == from.number + i + 1 }
+}
+
+// What the entries make of the dish with this name, if it was `start` before them.
+pub spec fn replayed(start: Dish?, entries: [Entry], name: Str) -> Dish? {
+  last = entries.last() else return start
+  if last.event is :changed(change) and change.name == name { return change.after }
+  replayed(start, entries[..entries.size - 1], name)
+}
+
+// Whether each change to the dish was made from what the earlier ones left.
+spec fn were_made_from(start: Dish?, entries: [Entry], name: Str) -> Bool {
+  last = entries.last() else return true
+  earlier = entries[..entries.size - 1]
+  were_made_from(start, earlier, name)
+    and if last.event is :changed(change) and change.name == name {
+      change.before == replayed(start, earlier, name)
+    }
+}
+
+// Whether the entries are a true record of how the dish went from `start` to `end`.
+pub spec fn gives(start: Dish?, entries: [Entry], name: Str, end: Dish?) -> Bool {
+  were_made_from(start, entries, name) and replayed(start, entries, name) == end
+}
+
+pub spec fn adds_warning(entry: Entry, name: Str, allergen: Str) -> Bool {
+  entry.event is :changed(change)
+    and change.name == name
+    and not warns_of(change.before, allergen)
+    and warns_of(change.after, allergen)
+}
+
+pub spec fn drops_warning(entry: Entry, name: Str, allergen: Str) -> Bool {
+  entry.event is :changed(change)
+    and change.name == name
+    and warns_of(change.before, allergen)
+    and not warns_of(change.after, allergen)
 }

@@ -31,12 +31,29 @@ pub fn warns_of(dish: Dish?, allergen: Str) -> Bool {
 }
 
 fn with_warnings(take dish: Dish, allergens: [Text]) -> Dish {
+  claim every allergen in (old dish).allergens { result.allergens.has(allergen) }
+  claim every allergen in allergens { result.allergens.has(allergen) }
+
   for allergen in allergens { dish.allergens.push_unique(allergen) }
   dish
 }
 
 // Returns the dish as the edit leaves it.
 pub fn edited(dish: Dish?, request: Edit) -> Dish? {
+  // A warning goes only if the manager names it, or removes the dish.
+  claim every allergen: Text {
+    if succeeds and warns_of(dish, allergen) and not warns_of(result, allergen) {
+      request is :remove or request is :unwarn(named) and named == allergen
+    }
+  }
+
+  // Every warning that the manager gives is on the dish, and a listed dish never refuses one.
+  claim if succeeds and request is :add(_, allergens) | :warn(allergens) {
+    every allergen in allergens { warns_of(result, allergen) }
+  }
+
+  claim if dish is not none and request is :warn(_) { succeeds }
+
   match (request, dish) {
     (:add(price, allergens), _) => {
       added = with_warnings(Dish { price, allergens: [] }, allergens)
@@ -84,6 +101,11 @@ pub fn Menu.change_for(self, typed_name: Str, request: Edit) -> Change? {
 
 // Replaces a dish, if it's as expected. Otherwise it returns false and changes nothing.
 fn Menu.exchange(edit self, name: Str, expected: Dish?, replacement: Dish?) -> Bool {
+  claim result == ((old self).dish(name) == expected)
+  claim every other: Text {
+    @dish(other) == if result and other == name { replacement } else { (old self).dish(other) }
+  }
+
   if @dish(name) != expected { return false }
   if replacement is some(dish) { @dishes[name] = dish } else { _ = @dishes.swap_remove(name) }
   true

@@ -1,7 +1,9 @@
 // All that one copy knows, and the only ways in which that can change. Nothing here uses a file.
 import json { Json }
-import ./history { Entry, Fork, Position, Stamp }
-import ./menu { Edit, Menu }
+import ./history {
+  Entry, Fork, Position, Stamp, adds_warning, drops_warning, gives, lead, replayed,
+}
+import ./menu { Dish, Edit, Menu, warns_of }
 
 pub type Role = primary | replica
 
@@ -16,6 +18,10 @@ pub type State {
   pub readonly stranded: List<Stranded> = [],
   pub readonly stranded_ever: Size = 0,  // This counts the dismissed ones too.
 }
+  // Nothing but a dismissal takes a change off the stranded list.
+  claim every method except [dismiss] {
+    every kept in (old self).stranded { @stranded.has(kept) }
+  }
 
 pub State is Json
 
@@ -40,8 +46,26 @@ pub fn State.new() -> State { State {} }
 
 pub fn State.is_empty(self) -> Bool { @position.number == 0 }
 
+spec fn State.warns(self, name: Str, allergen: Str) -> Bool { warns_of(@menu.dish(name), allergen) }
+
 // Moves forward by one entry.
 pub fn State.apply(edit self, entry: Entry) {
+  // It takes the very next entry of its own history, and no other.
+  claim succeeds
+    == (entry.follows == old @position
+      and entry.position.number == old @position.number + 1
+      and entry.position.term >= old @position.term
+      and if entry.event is :changed(change) { (old self).menu.dish(change.name) == change.before })
+  claim if succeeds { @position == entry.position }
+  claim every name: Text {
+    @menu.dish(name)
+      == if succeeds and entry.event is :changed(change) and change.name == name {
+        change.after
+      } else {
+        (old self).menu.dish(name)
+      }
+  }
+
   misfit = Misfit { number: entry.position.number }
   if not entry.comes_right_after(@position) { fail misfit }
   if entry.event is :changed(change) and not @menu.apply(change) { fail misfit }
@@ -50,6 +74,23 @@ pub fn State.apply(edit self, entry: Entry) {
 
 // Makes an edit, and returns its entry for the log, or none if the dish is already that way.
 pub fn State.edit_dish(edit self, name: Str, request: Edit, stamp: Stamp) -> Entry? {
+  claim if old @role is :replica { fails }
+
+  // The entry is the next one, and says all that happened to the menu.
+  claim if succeeds and result is some(entry) {
+    lead(old @position, [entry], @position) and every other: Text {
+      @menu.dish(other) == replayed((old self).menu.dish(other), [entry], other)
+    }
+  }
+
+  // A warning goes only if the manager names it and its dish, or removes the dish.
+  claim every other: Text, allergen: Text {
+    if succeeds and (old self).warns(other, allergen) and not @warns(other, allergen) {
+      other == (old self).menu.spelling_of(name)
+        and (request is :remove or request is :unwarn(named) and named == allergen)
+    }
+  }
+
   if @role is not :primary { fail NotPrimary {} }
   change = try @menu.change_for(name, request)
   entry = @position.next_entry(@position.term, stamp, :changed(change))
@@ -60,6 +101,9 @@ pub fn State.edit_dish(edit self, name: Str, request: Edit, stamp: Stamp) -> Ent
 // Makes this copy the primary of a new term, and returns the entry that records it. The term is
 // above both its own and `rival_term`.
 pub fn State.promote(edit self, stamp: Stamp, rival_term: Size = 0) -> Entry {
+  claim succeeds and @role is :primary and @position.term > max(old @position.term, rival_term)
+  claim every name: Text { @menu.dish(name) == (old self).menu.dish(name) }
+
   entry = @position.next_entry(max(@position.term, rival_term) + 1, stamp, :promoted)
   @apply(entry)
   @role = :primary
@@ -75,15 +119,87 @@ fn objection_to(fork: Fork) -> Objection? {
   if fork.theirs.is_empty() { :behind } else { :rival }
 }
 
-// Moves back by one entry.
-fn State.undo(edit self, entry: Entry) {
-  misfit = Misfit { number: entry.position.number }
-  if entry.position != @position { fail misfit }
-  if entry.event is :changed(change) and not @menu.undo(change) { fail misfit }
-  @position = entry.follows
+// Applies the entries, oldest first.
+fn State.advance(edit self, entries: [Entry]) {
+  claim if succeeds { lead(old @position, entries, @position) }
+  claim every name: Text {
+    if succeeds {
+      @menu.dish(name) == replayed((old self).menu.dish(name), entries, name)
+    }
+  }
+
+  claim every name: Text, allergen: Text {
+    if succeeds and (old self).warns(name, allergen) and not @warns(name, allergen) {
+      any entry in entries { drops_warning(entry, name, allergen) }
+    }
+  }
+
+  for at, entry in entries {
+    invariant lead(old @position, entries[..at], @position)
+    invariant every name: Text {
+      @menu.dish(name) == replayed((old self).menu.dish(name), entries[..at], name)
+    }
+
+    invariant every name: Text, allergen: Text {
+      if (old self).warns(name, allergen) and not @warns(name, allergen) {
+        any done in entries[..at] { drops_warning(done, name, allergen) }
+      }
+    }
+
+    @apply(entry)
+  }
+}
+
+// Undoes the entries, newest first.
+fn State.rewind(edit self, entries: [Entry]) {
+  claim if succeeds and entries.last() is some(last) { last.position == old @position }
+  claim every name: Text, start: Dish? {
+    if succeeds and gives(start, entries, name, (old self).menu.dish(name)) {
+      @menu.dish(name) == start
+    }
+  }
+
+  claim every name: Text, allergen: Text {
+    if succeeds and (old self).warns(name, allergen) and not @warns(name, allergen) {
+      any entry in entries { adds_warning(entry, name, allergen) }
+    }
+  }
+
+  for at, entry in reverse entries {
+    invariant if at == entries.size {
+      @position == old @position
+    } else {
+      entries[entries.size - 1].position == old @position
+    }
+
+    invariant every name: Text, start: Dish? {
+      if gives(start, entries, name, (old self).menu.dish(name)) {
+        gives(start, entries[..at], name, @menu.dish(name))
+      }
+    }
+
+    invariant every name: Text, allergen: Text {
+      if (old self).warns(name, allergen) and not @warns(name, allergen) {
+        any done in entries[at..] { adds_warning(done, name, allergen) }
+      }
+    }
+
+    misfit = Misfit { number: entry.position.number }
+    if entry.position != @position { fail misfit }
+    if entry.event is :changed(change) and not @menu.undo(change) { fail misfit }
+    @position = entry.follows
+  }
+}
+
+spec fn State.has_set_aside(self, entry: Entry) -> Bool {
+  any stranded in @stranded { stranded.entry == entry }
 }
 
 fn State.set_aside(edit self, entries: [Entry]) {
+  claim every entry in entries {
+    if entry.event is :changed(_) { @has_set_aside(entry) }
+  }
+
   for entry in entries {
     if entry.event is not :changed(_) { continue }
     @stranded_ever += 1
@@ -94,15 +210,44 @@ fn State.set_aside(edit self, entries: [Entry]) {
 // Takes on another copy's history, as a replica. Changes that only this copy has are set aside and
 // undone first. After a Misfit the state is partly changed, and has to be thrown away.
 pub fn State.follow(edit self, fork: Fork) {
+  // If each dish was what our entries made of it since the fork, it's now what theirs make of it.
+  claim every name: Text, at_fork: Dish? {
+    if succeeds and gives(at_fork, fork.ours, name, (old self).menu.dish(name)) {
+      @menu.dish(name) == replayed(at_fork, fork.theirs, name)
+    }
+  }
+
+  claim if succeeds {
+    @role is :replica and lead(fork.shared, fork.theirs, @position)
+  }
+
+  // Only a later term can have anything undone, and every change that's undone is set aside.
+  claim if succeeds and fork.ours.size > 0 { @position.term > old @position.term }
+  claim every entry in fork.ours {
+    if succeeds and entry.event is :changed(_) { @has_set_aside(entry) }
+  }
+
+  // If a warning has gone, either the new history took it off or it's there for the manager to
+  // read.
+  claim every name: Text, allergen: Text {
+    if succeeds and (old self).warns(name, allergen) and not @warns(name, allergen) {
+      (any entry in fork.theirs { drops_warning(entry, name, allergen) })
+        or any stranded in @stranded { adds_warning(stranded.entry, name, allergen) }
+    }
+  }
+
   if objection_to(fork) is some(objection) { fail objection }
   @set_aside(fork.ours)
-  for entry in reverse fork.ours { @undo(entry) }
-  for entry in fork.theirs { @apply(entry) }
+  @rewind(fork.ours)
+  if @position != fork.shared { fail Misfit { number: @position.number } }
+  @advance(fork.theirs)
   @role = :replica
 }
 
 // Drops a stranded change that the manager has dealt with. Dismissing one again does nothing.
 pub fn State.dismiss(edit self, number: Size) {
+  claim every kept in old @stranded { kept.number == number or @stranded.has(kept) }
+
   if not (1 <= number <= @stranded_ever) { fail NoSuchStranded { number } }
   @stranded.retain(change => change.number != number)
 }
