@@ -1,12 +1,28 @@
 // Finds where two copies' histories part.
-import ./history { Entry, Fork }
+import ./history { Entry, Fork, Position, lead }
 import ./store { Snapshot }
 
 // Walks both logs back until they meet, so it reads only the entries in which they differ.
 pub fn find(our_copy: Snapshot, their_copy: Snapshot) -> Fork {
+  // Each list leads from the shared position to its copy's, so the fork isn't too late.
+  claim if succeeds { lead(result.shared, result.ours, our_copy.state().position) }
+  claim if succeeds {
+    lead(result.shared, result.theirs, their_copy.state().position)
+  }
+
+  // No entry is in both, so it isn't too early.
+  claim if succeeds {
+    every our in result.ours, their in result.theirs { our.position != their.position }
+  }
+
   var our_log = our_copy.cursor(), their_log = their_copy.cursor()
   var ours = List<Entry>(), theirs = List<Entry>()
   while our_log.position != their_log.position {
+    invariant lead_back(our_copy.state().position, ours, our_log.position)
+    invariant lead_back(their_copy.state().position, theirs, their_log.position)
+    invariant are_past(ours, their_log.position) and are_past(theirs, our_log.position)
+    invariant every our in ours, their in theirs { our.position != their.position }
+
     if our_log.position.number >= their_log.position.number {
       ours.push(our_log.step_back() else panic("both logs have the same beginning"))
     } else {
@@ -17,4 +33,23 @@ pub fn find(our_copy: Snapshot, their_copy: Snapshot) -> Fork {
   ours.reverse()
   theirs.reverse()
   Fork { shared: our_log.position, ours, theirs }
+}
+
+// Like `lead`, for entries that are newest first.
+spec fn lead_back(from: Position, entries: [Entry], to: Position) -> Bool {
+  (if entries.size == 0 {
+    from == to
+  } else {
+    entries[0].position == from and entries[entries.size - 1].follows == to
+  })
+    and (every i in 1..entries.size { entries[i - 1].follows == entries[i].position })
+    and (every i in 0..entries.size { entries[i].position.number == from.number - i })
+    and to.number == from.number - entries.size
+}
+
+// Whether a walk back from this position can never meet one of the entries.
+spec fn are_past(entries: [Entry], position: Position) -> Bool {
+  every entry in entries {
+    entry.position.number >= position.number and entry.position != position
+  }
 }

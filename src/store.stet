@@ -37,6 +37,12 @@ fn Cursor.damaged(self) -> Damaged {
 
 // Returns the entry at the cursor and moves to the one before it, or none at the beginning.
 pub fn Cursor.step_back(edit self) -> Entry? {
+  claim if succeeds and result is some(entry) {
+    entry.position == old @position
+      and entry.follows == @position
+      and @position.number == old @position.number - 1
+  }
+
   if @position == history.beginning { return none }
   log = @log else fail @damaged()
   link = @link else fail @damaged()
@@ -55,6 +61,8 @@ pub type Snapshot { folder: Path, checkpoint: Checkpoint }
 pub fn Snapshot.state(self) -> read State { @checkpoint.state }
 
 pub fn Snapshot.cursor(self) -> Cursor {
+  claim if succeeds { result.position == @state().position }
+
   log: io.File? = io.open("{@folder}/log") catch io.Error { reason: :missing, .. } { none }
   Cursor { folder: "{@folder}", log, link: @checkpoint.last, position: @state().position }
 }
@@ -149,6 +157,10 @@ fn Snapshot.link_to(self, position: Position) -> Link? {
 // file.
 pub fn Writer.commit(take self, take state: State, entries: [Entry]) {
   require entries.last()?.position == state.position
+
+  // A checkpoint never gets ahead of what's durable in the log.
+  claim before save_checkpoint(_, saved) { saved.state.is_empty() or io.Appender.sync returned _ }
+  claim before io.Appender.sync(_) { io.Appender.add returned _ }
 
   folder = @snapshot.folder
   before = @snapshot.checkpoint
