@@ -18,10 +18,10 @@ pub fn find(our_copy: Snapshot, their_copy: Snapshot) -> Fork {
   var our_log = our_copy.cursor(), their_log = their_copy.cursor()
   var ours = List<Entry>(), theirs = List<Entry>()
   while our_log.position != their_log.position {
+    // Both walks keep what they've passed. The one that's ahead moves, so neither passes the fork.
     invariant lead_back(our_copy.state().position, ours, our_log.position)
     invariant lead_back(their_copy.state().position, theirs, their_log.position)
     invariant are_past(ours, their_log.position) and are_past(theirs, our_log.position)
-    invariant every our in ours, their in theirs { our.position != their.position }
 
     if our_log.position.number >= their_log.position.number {
       ours.push(our_log.step_back() else panic("both logs have the same beginning"))

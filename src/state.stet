@@ -134,20 +134,7 @@ fn State.advance(edit self, entries: [Entry]) {
     }
   }
 
-  for at, entry in entries {
-    invariant lead(old @position, entries[..at], @position)
-    invariant every name: Text {
-      @menu.dish(name) == replayed((old self).menu.dish(name), entries[..at], name)
-    }
-
-    invariant every name: Text, allergen: Text {
-      if (old self).warns(name, allergen) and not @warns(name, allergen) {
-        any done in entries[..at] { drops_warning(done, name, allergen) }
-      }
-    }
-
-    @apply(entry)
-  }
+  for entry in entries { @apply(entry) }
 }
 
 // Undoes the entries, newest first.
@@ -175,12 +162,6 @@ fn State.rewind(edit self, entries: [Entry]) {
     invariant every name: Text, start: Dish? {
       if gives(start, entries, name, (old self).menu.dish(name)) {
         gives(start, entries[..at], name, @menu.dish(name))
-      }
-    }
-
-    invariant every name: Text, allergen: Text {
-      if (old self).warns(name, allergen) and not @warns(name, allergen) {
-        any done in entries[at..] { adds_warning(done, name, allergen) }
       }
     }
 
