@@ -21,3 +21,22 @@
 6. Only a primary takes edits, and a primary that was replaced can't overwrite a copy that has heard
    of its successor.
 7. Damage to a copy's files is reported. It's never shown as a menu or shipped to another copy.
+
+## Other rules that a user would notice
+- Dish names are matched without regard to case, and keep the spelling that they were added with.
+  Allergens are free text, kept in lower case. Neither can be blank or have control characters.
+- A price has at most two decimal places, isn't negative, and has no currency.
+- `add` refuses a dish that's already listed, unless it's exactly the same, so it can't replace
+  warnings. A dish that's removed and added again has only the warnings that it's given then.
+- An edit that would change nothing succeeds and logs nothing. But `remove` refuses a dish that isn't
+  listed, and `unwarn` a warning that the dish doesn't have, since that's probably a typo.
+- Any copy can be shipped from, and shipping never changes the source. So a replaced primary goes on
+  taking edits until something is shipped to it, and those are then stranded too.
+- A copy that receives entries becomes a replica. A terminal that got further than the new primary
+  sets its extra changes aside, just as the old primary does.
+- `ship` refuses a source that's behind its target, or that came from a different `init`.
+- Promoting a primary does nothing, unless `--over` names a copy whose term is at least as high.
+- A promotion takes a position in the log. If it's undone it isn't set aside, as it changed no dish.
+- Stranded changes belong to the copy that undid them, and aren't shipped. Their numbers are never
+  reused. One stays listed even if a later failover brings that change back.
+- A folder that has a `log` but no `checkpoint` counts as damaged, and is never written to.
