@@ -278,11 +278,28 @@ test "damage to any byte is reported, and is never shown or shipped" (
   })
 }
 
+// Changes a's checkpoint, and gives it the right checksum.
+fn rewrite_checkpoint(from: Str, to: Str) {
+  line = read_file("a/checkpoint") else panic("a copy has a checkpoint")
+  contents = (seal.unsealed(line) else panic("it's intact")).utf8_lossy()
+  expect contents.count(from) == 1
+  write_file("a/checkpoint", seal.sealed(contents.replace(from, to)))
+}
+
+test "a checkpoint in which a stranded number is repeated, or would be, is damaged" {
+  with_failover(() => {
+    _ = ok("ship b a")
+    (from, to) =
+      each((`"number":2,"entry"`, `"number":1,"entry"`), (`"stranded_ever":2`, `"stranded_ever":1`))
+    rewrite_checkpoint(from, to)
+    outcome = run_command("dismiss a 1")
+    expect outcome.exit_code == 3 and outcome.stderr.starts_with("menulog: a is damaged")
+  })
+}
+
 test "check notices a checkpoint that's intact but disagrees with the log" {
   with_primary(() => {
-    line = read_file("a/checkpoint") else panic("a copy has a checkpoint")
-    contents = seal.unsealed(line) else panic("it's intact")
-    write_file("a/checkpoint", seal.sealed(contents.utf8_lossy().replace("soy", "egg")))
+    rewrite_checkpoint("soy", "egg")
     expect run_command("check a").stderr
       == "menulog: a is damaged: its menu isn't the one that its log gives\n"
   })

@@ -18,9 +18,20 @@ pub type State {
   pub readonly stranded: List<Stranded> = [],
   pub readonly stranded_ever: Size = 0,  // This counts the dismissed ones too.
 }
+  // The stranded changes' numbers go up. Reading a checkpoint tests this too, in one pass.
+  claim every change in @stranded { 1 <= change.number <= @stranded_ever }
+  claim every i in 1..@stranded.size { @stranded[i - 1].number < @stranded[i].number }
+
   // Nothing but a dismissal takes a change off the stranded list.
   claim every method except [dismiss] {
     every kept in (old self).stranded { @stranded.has(kept) }
+  }
+
+  // A number is never reused, even after its change is dismissed.
+  claim every method {
+    @stranded_ever >= (old self).stranded_ever and every change in @stranded {
+      (old self).stranded.has(change) or change.number > (old self).stranded_ever
+    }
   }
 
 pub State is Json
@@ -176,12 +187,29 @@ spec fn State.has_set_aside(self, entry: Entry) -> Bool {
   any stranded in @stranded { stranded.entry == entry }
 }
 
+// Whether the stranded list is the earlier one, and then the changes among these entries, each once
+// and in order, with the next numbers.
+pub spec fn State.adds_to_stranded(self, earlier: State, undone: [Entry]) -> Bool {
+  changes = undone.filter(entry => entry.event is :changed(_))
+  kept = earlier.stranded.size
+  @stranded.size == kept + changes.size
+    and @stranded_ever == earlier.stranded_ever + changes.size
+    and (every i in 0..kept { @stranded[i] == earlier.stranded[i] })
+    and every i in 0..changes.size {
+      @stranded[kept + i].entry == changes[i]
+        and @stranded[kept + i].number == earlier.stranded_ever + i + 1
+    }
+}
+
 fn State.set_aside(edit self, entries: [Entry]) {
+  claim @adds_to_stranded(old self, entries)
   claim every entry in entries {
     if entry.event is :changed(_) { @has_set_aside(entry) }
   }
 
-  for entry in entries {
+  for at, entry in entries {
+    invariant @adds_to_stranded(old self, entries[..at])
+
     if entry.event is not :changed(_) { continue }
     @stranded_ever += 1
     @stranded.push(Stranded { number: @stranded_ever, entry })
@@ -208,6 +236,9 @@ pub fn State.follow(edit self, fork: Fork) {
     if succeeds and entry.event is :changed(_) { @has_set_aside(entry) }
   }
 
+  // Nothing else is set aside, and nothing twice.
+  claim if succeeds { @adds_to_stranded(old self, fork.ours) }
+
   // If a warning has gone, either the new history took it off or it's there for the manager to
   // read.
   claim every name: Text, allergen: Text {
@@ -227,10 +258,29 @@ pub fn State.follow(edit self, fork: Fork) {
 
 // Drops a stranded change that the manager has dealt with. Dismissing one again does nothing.
 pub fn State.dismiss(edit self, number: Size) {
+  claim succeeds == (1 <= number <= old @stranded_ever)
   claim every kept in old @stranded { kept.number == number or @stranded.has(kept) }
+  claim @stranded == (old @stranded).filter(change => change.number != number)
 
+  // One number never takes two changes with it, of which the manager may have read only one.
+  claim @stranded.size >= old @stranded.size - 1
+
+  proof number_is_unique(@stranded, number)
   if not (1 <= number <= @stranded_ever) { fail NoSuchStranded { number } }
   @stranded.retain(change => change.number != number)
+}
+
+// No two stranded changes share a number.
+proof fn number_is_unique(stranded: [Stranded], number: Int) {
+  require every i in 1..stranded.size { stranded[i - 1].number < stranded[i].number }
+
+  claim stranded.count(change => change.number != number) >= stranded.size - 1
+
+  if stranded.last() is some(last) {
+    earlier = stranded[..stranded.size - 1]
+    number_is_unique(earlier, number)
+    prove every change in earlier { change.number < last.number }
+  }
 }
 
 pub fn State.missing_warnings(self) -> List<MissingWarning> {
