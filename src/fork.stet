@@ -44,6 +44,7 @@ spec fn lead_back(from: Position, entries: [Entry], to: Position) -> Bool {
   })
     and (every i in 1..entries.size { entries[i - 1].follows == entries[i].position })
     and (every i in 0..entries.size { entries[i].position.number == from.number - i })
+    and (every entry in entries { entry.position.term >= entry.follows.term })
     and to.number == from.number - entries.size
 }
 

@@ -1,6 +1,6 @@
 // The entries of a log, and the positions that tell one history from another.
 import json { Json }
-import ./menu { Change, Dish, warns_of }
+import ./menu { Change, Dish, Menu, warns_of }
 
 // A point in one history. Two copies can each write an entry with the same number, even in the same
 // term, so every entry also gets a random id.
@@ -36,7 +36,8 @@ pub fn Entry.comes_right_after(self, position: Position) -> Bool {
 
 // The rest of this file defines the terms that claims use.
 
-// Whether the entries lead from one position to another, one number at a time.
+// Whether the entries lead from one position to another, one number at a time, and never back to an
+// earlier term.
 pub spec fn lead(from: Position, entries: [Entry], to: Position) -> Bool {
   (if entries.size == 0 {
     from == to
@@ -44,8 +45,12 @@ pub spec fn lead(from: Position, entries: [Entry], to: Position) -> Bool {
     entries[0].follows == from and entries[entries.size - 1].position == to
   })
     and (every i in 1..entries.size { entries[i].follows == entries[i - 1].position })
-    and every i in 0..entries.size { entries[i].position.number == from.number + i + 1 }
+    and (every i in 0..entries.size { entries[i].position.number == from.number + i + 1 })
+    and every entry in entries { entry.position.term >= entry.follows.term }
 }
+
+// Where the other copy's history ends.
+pub spec fn Fork.their_position(self) -> Position { @theirs.last()?.position else @shared }
 
 // What the entries make of the dish with this name, if it was `start` before them.
 pub spec fn replayed(start: Dish?, entries: [Entry], name: Str) -> Dish? {
@@ -67,6 +72,25 @@ spec fn were_made_from(start: Dish?, entries: [Entry], name: Str) -> Bool {
 // Whether the entries are a true record of how the dish went from `start` to `end`.
 pub spec fn gives(start: Dish?, entries: [Entry], name: Str, end: Dish?) -> Bool {
   were_made_from(start, entries, name) and replayed(start, entries, name) == end
+}
+
+// Whether the entries are a true record of how one menu became another.
+pub spec fn gives_menu(start: Menu, entries: [Entry], end: Menu) -> Bool {
+  every name: Text { gives(start.dish(name), entries, name, end.dish(name)) }
+}
+
+// The first part of a true record is one too.
+pub proof fn gives_so_far(start: Dish?, entries: [Entry], name: Str, end: Dish?, count: Int) {
+  require 0 <= count <= entries.size
+
+  claim if gives(start, entries, name, end) {
+    gives(start, entries[..count], name, replayed(start, entries[..count], name))
+  }
+
+  if count < entries.size {
+    earlier = entries[..entries.size - 1]
+    gives_so_far(start, earlier, name, replayed(start, earlier, name), count)
+  }
 }
 
 pub spec fn adds_warning(entry: Entry, name: Str, allergen: Str) -> Bool {

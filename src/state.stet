@@ -1,7 +1,8 @@
 // All that one copy knows, and the only ways in which that can change. Nothing here uses a file.
 import json { Json }
 import ./history {
-  Entry, Fork, Position, Stamp, adds_warning, drops_warning, gives, lead, replayed,
+  Entry, Fork, Position, Stamp, adds_warning, drops_warning, gives, gives_menu, gives_so_far, lead,
+  replayed,
 }
 import ./menu { Dish, Edit, Menu, warns_of }
 
@@ -133,10 +134,9 @@ fn objection_to(fork: Fork) -> Objection? {
 // Applies the entries, oldest first.
 fn State.advance(edit self, entries: [Entry]) {
   claim if succeeds { lead(old @position, entries, @position) }
-  claim every name: Text {
-    if succeeds {
-      @menu.dish(name) == replayed((old self).menu.dish(name), entries, name)
-    }
+  claim if succeeds { gives_menu(old @menu, entries, @menu) }
+  claim every position: Position, end: Menu {
+    if lead(old @position, entries, position) and gives_menu(old @menu, entries, end) { succeeds }
   }
 
   claim every name: Text, allergen: Text {
@@ -145,12 +145,39 @@ fn State.advance(edit self, entries: [Entry]) {
     }
   }
 
-  for entry in entries { @apply(entry) }
+  for at, entry in entries {
+    invariant lead(old @position, entries[..at], @position)
+    invariant gives_menu(old @menu, entries[..at], @menu)
+
+    prove every end: Menu {
+      if gives_menu(old @menu, entries, end) and entry.event is :changed(change) {
+        @menu.dish(change.name) == change.before
+      }
+    } by {
+      if entry.event is :changed(change) {
+        gives_so_far(
+          (old @menu).dish(change.name),
+          entries,
+          change.name,
+          end.dish(change.name),
+          at + 1,
+        )
+      }
+    }
+
+    @apply(entry)
+  }
 }
 
 // Undoes the entries, newest first.
 fn State.rewind(edit self, entries: [Entry]) {
   claim if succeeds and entries.last() is some(last) { last.position == old @position }
+  claim every position: Position, start: Menu {
+    if lead(position, entries, old @position) and gives_menu(start, entries, old @menu) {
+      succeeds and @position == position
+    }
+  }
+
   claim every name: Text, start: Dish? {
     if succeeds and gives(start, entries, name, (old self).menu.dish(name)) {
       @menu.dish(name) == start
@@ -167,7 +194,7 @@ fn State.rewind(edit self, entries: [Entry]) {
     invariant if at == entries.size {
       @position == old @position
     } else {
-      entries[entries.size - 1].position == old @position
+      entries[entries.size - 1].position == old @position and @position == entries[at].follows
     }
 
     invariant every name: Text, start: Dish? {
@@ -222,9 +249,38 @@ pub fn State.follow(edit self, fork: Fork) {
   // If each dish was what our entries made of it since the fork, it's now what theirs make of it.
   claim every name: Text, at_fork: Dish? {
     if succeeds and gives(at_fork, fork.ours, name, (old self).menu.dish(name)) {
-      @menu.dish(name) == replayed(at_fork, fork.theirs, name)
+      gives(at_fork, fork.theirs, name, @menu.dish(name))
     }
   }
+
+  // If both logs are true, a copy that's only behind, or that meets a later term of the same menu,
+  // does follow, and then has the other's dishes.
+  claim every at_fork: Menu, their_menu: Menu {
+    if lead(fork.shared, fork.ours, old @position)
+        and lead(fork.shared, fork.theirs, fork.their_position())
+        and gives_menu(at_fork, fork.ours, old @menu)
+        and gives_menu(at_fork, fork.theirs, their_menu)
+        and (fork.ours.size == 0
+          or fork.shared != history.beginning and fork.their_position().term > old @position.term) {
+      succeeds and every name: Text { @menu.dish(name) == their_menu.dish(name) }
+    }
+  }
+
+  // Each objection is given in just one situation, and changes nothing.
+  spec has_own = fork.ours.size > 0
+  spec has_diverged = has_own and fork.shared != history.beginning
+  spec our_term = old @position.term
+  spec their_term = fork.their_position().term
+  claim if lead(fork.shared, fork.ours, old @position) {
+    (fails Objection.unrelated) == (has_own and fork.shared == history.beginning)
+      and (fails Objection.superseded) == (has_diverged and their_term < our_term)
+      and (fails Objection.behind)
+        == (has_diverged and their_term == our_term and fork.theirs.size == 0)
+      and (fails Objection.rival)
+        == (has_diverged and their_term == our_term and fork.theirs.size > 0)
+  }
+
+  claim if fails Objection(_) { identical(self, old self) }
 
   claim if succeeds {
     @role is :replica and lead(fork.shared, fork.theirs, @position)

@@ -41,6 +41,7 @@ pub fn Cursor.step_back(edit self) -> Entry? {
     entry.position == old @position
       and entry.follows == @position
       and @position.number == old @position.number - 1
+      and @position.term <= old @position.term
   }
 
   if @position == history.beginning { return none }
