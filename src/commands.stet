@@ -24,6 +24,8 @@ pub fn init(folder: Path) -> Text {
 }
 
 pub fn edit_dish(folder: Path, name: Str, request: Edit) -> Text {
+  claim before store.Writer.commit(to, _, _, _) { to.snapshot.state().role is :primary }
+
   writer = store.open_to_write(folder)
   var state = copy writer.snapshot.state()
   made = state.edit_dish(name, request, new_stamp()) catch e {
@@ -44,6 +46,13 @@ pub fn edit_dish(folder: Path, name: Str, request: Edit) -> Text {
 }
 
 pub fn ship(from: Path, to: Path) -> Text {
+  // The target becomes a replica at the very position that the source was read at.
+  claim before store.Writer.commit(_, saved, _, _) {
+    last store.open_to_ship(from) returned shipped
+      and saved.position == shipped.state().position
+      and saved.role is :replica
+  }
+
   _ = store.open(from)  // A mistyped source shouldn't leave a new folder behind.
   writer = store.open_or_create(to)
 
@@ -68,7 +77,7 @@ pub fn ship(from: Path, to: Path) -> Text {
   }
 
   text = report.shipped("{to}", parting, writer.snapshot.state(), state)
-  writer.commit(state, parting.theirs)
+  writer.commit(state, parting.theirs, undone: parting.ours)
   text
 }
 
@@ -86,9 +95,20 @@ pub fn promote(folder: Path, rival: Path?) -> Text {
 }
 
 pub fn dismiss(folder: Path, numbers: [Size]) -> Text {
+  // The changes that the manager names go, and all the others stay.
+  claim before store.Writer.commit_in_place(to, saved) {
+    every change in to.snapshot.state().stranded {
+      saved.stranded.has(change) == not numbers.has(change.number)
+    }
+  }
+
   writer = store.open_to_write(folder)
   var state = copy writer.snapshot.state()
-  for number in numbers {
+  for at, number in numbers {
+    invariant every change in writer.snapshot.state().stranded {
+      state.stranded.has(change) == not numbers[..at].has(change.number)
+    }
+
     state.dismiss(number) catch _ {
       fail Refused { reason: "{folder} has no stranded change #{number}" }
     }

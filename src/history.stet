@@ -79,6 +79,44 @@ pub spec fn gives_menu(start: Menu, entries: [Entry], end: Menu) -> Bool {
   every name: Text { gives(start.dish(name), entries, name, end.dish(name)) }
 }
 
+// Whether a copy's menu may go from `before` to `after`, as `added` take the place of `undone` at
+// the end of its history.
+pub spec fn keeps_menu_true(before: Menu, undone: [Entry], added: [Entry], after: Menu) -> Bool {
+  every name: Text, at_fork: Dish? {
+    if gives(at_fork, undone, name, before.dish(name)) {
+      gives(at_fork, added, name, after.dish(name))
+    }
+  }
+}
+
+// A commit has to show only that. So however many there have been, a copy's menu is the one that
+// its whole history gives.
+pub proof fn menu_matches_whole_history(
+  before: Menu,
+  kept: [Entry],
+  undone: [Entry],
+  added: [Entry],
+  after: Menu,
+  name: Str,
+) {
+  require gives(none, kept + undone, name, before.dish(name))
+  require keeps_menu_true(before, undone, added, after)
+
+  claim gives(none, kept + added, name, after.dish(name))
+
+  records_join(kept, undone, name)
+  records_join(kept, added, name)
+}
+
+proof fn records_join(first: [Entry], second: [Entry], name: Str) {
+  spec between = replayed(none, first, name)
+  claim replayed(none, first + second, name) == replayed(between, second, name)
+  claim were_made_from(none, first + second, name)
+    == (were_made_from(none, first, name) and were_made_from(between, second, name))
+
+  if second.size > 0 { records_join(first, second[..second.size - 1], name) }
+}
+
 // The first part of a true record is one too.
 pub proof fn gives_so_far(start: Dish?, entries: [Entry], name: Str, end: Dish?, count: Int) {
   require 0 <= count <= entries.size

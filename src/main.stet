@@ -8,6 +8,16 @@ import ./menu { Price }
 import ./state
 import ./store
 
+// A copy changes only by a commit, so what the two kinds of commit require holds for every command.
+claim never uses files except [
+  files.read,
+  io.lock,
+  io.sync,
+  io.make_folders,
+  store.Writer.commit,
+  store.Writer.commit_in_place,
+]
+
 type Name = Text where is_name(it), "can't be blank or have control characters"
 type Names = List<Name> where it.size > 0
 type Numbers = List<Size> where it.size > 0
@@ -49,6 +59,15 @@ fn edit_dish(dir: cli.File, dish: Str, request: menu.Edit) -> Text {
 }
 
 fn run(command: Command) -> Text {
+  // A command is one commit at most, and doesn't report success if that failed.
+  claim store.Writer.commit.calls.size + store.Writer.commit_in_place.calls.size <= 1
+  claim if succeeds {
+    store.Writer.commit never failed and store.Writer.commit_in_place never failed
+  }
+
+  // Only `dismiss` can save a stranded list that has lost a change.
+  claim if command is not :dismiss(_, _) { store.Writer.commit_in_place never called }
+
   match command {
     :init(dir) => commands.init(dir.path())
     :add(dir, dish, price, allergens) => edit_dish(dir, dish, :add(price, allergens_of(allergens)))

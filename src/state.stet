@@ -90,9 +90,7 @@ pub fn State.edit_dish(edit self, name: Str, request: Edit, stamp: Stamp) -> Ent
 
   // The entry is the next one, and says all that happened to the menu.
   claim if succeeds and result is some(entry) {
-    lead(old @position, [entry], @position) and every other: Text {
-      @menu.dish(other) == replayed((old self).menu.dish(other), [entry], other)
-    }
+    lead(old @position, [entry], @position) and gives_menu(old @menu, [entry], @menu)
   }
 
   // A warning goes only if the manager names it and its dish, or removes the dish.
@@ -310,6 +308,14 @@ pub fn State.follow(edit self, fork: Fork) {
   if @position != fork.shared { fail Misfit { number: @position.number } }
   @advance(fork.theirs)
   @role = :replica
+}
+
+// Whether this is the earlier state, less any number of its stranded changes.
+pub spec fn State.only_drops_stranded(self, earlier: State) -> Bool {
+  identical(@menu, earlier.menu)
+    and @role == earlier.role
+    and @stranded_ever == earlier.stranded_ever
+    and every change in @stranded { earlier.stranded.has(change) }
 }
 
 // Drops a stranded change that the manager has dealt with. Dismissing one again does nothing.

@@ -8,7 +8,7 @@
 // Bytes before that point are never touched again, so a reader needs no lock.
 import io
 import json { Json }
-import ./history { Entry, Position }
+import ./history { Entry, Position, keeps_menu_true, lead }
 import ./seal
 import ./state { State }
 
@@ -154,10 +154,31 @@ fn Snapshot.link_to(self, position: Position) -> Link? {
 }
 
 // Adds entries to the log, and makes `state` the copy's state, all or nothing. If the entries
-// follow an earlier position than the copy's, those in between leave its history, but stay in the
-// file.
-pub fn Writer.commit(take self, take state: State, entries: [Entry]) {
+// follow an earlier position than the copy's, those in between are `undone`. They leave its
+// history, but stay in the file.
+pub fn Writer.commit(take self, take state: State, entries: [Entry], undone: [Entry] = []) {
   require entries.last()?.position == state.position
+
+  // The log skips nothing and repeats nothing, and loses only what's named as undone.
+  proved require entries.size > 0 and lead(entries[0].follows, entries, state.position)
+  proved require lead(entries[0].follows, undone, @snapshot.state().position)
+
+  // If the old menu matched the old history, the new menu matches the new one.
+  proved require keeps_menu_true(@snapshot.state().menu, undone, entries, state.menu)
+
+  // Just what's undone is set aside, and only a later term has anything undone.
+  proved require state.adds_to_stranded(@snapshot.state(), undone)
+  proved require undone.size == 0 or state.position.term > @snapshot.state().position.term
+
+  // It saves this state and no other, apart from marking an empty copy as begun.
+  claim before save_checkpoint(_, saved) {
+    identical(saved.state, old state)
+      or saved.state.is_empty() and (old self).snapshot.state().is_empty()
+  }
+
+  claim if succeeds {
+    last save_checkpoint(_, saved) returned _ and identical(saved.state, old state)
+  }
 
   // A checkpoint never gets ahead of what's durable in the log.
   claim before save_checkpoint(_, saved) { saved.state.is_empty() or io.Appender.sync returned _ }
@@ -188,6 +209,15 @@ pub fn Writer.commit(take self, take state: State, entries: [Entry]) {
 // Saves a state that's at the same position as before, and so has no new entries.
 pub fn Writer.commit_in_place(take self, take state: State) {
   require state.position == @snapshot.state().position
+
+  proved require state.only_drops_stranded(@snapshot.state())
+
+  // It saves this state and no other, with the link that the copy had.
+  claim before save_checkpoint(_, saved) {
+    identical(saved.state, old state) and saved.last == (old self).snapshot.checkpoint.last
+  }
+
+  claim if succeeds { save_checkpoint returned _ }
 
   save_checkpoint(@snapshot.folder, Checkpoint { ..@snapshot.checkpoint, state })
 }

@@ -2,7 +2,7 @@
 // 20,000 stranded ones. It prints how long each command takes. An argument multiplies the changes.
 import error
 import exec
-import /src/history { Entry, Stamp }
+import /src/history { Entry, Stamp, gives_menu, lead }
 import /src/menu { Amount, Change, Dish }
 import /src/store
 
@@ -10,9 +10,15 @@ const dish_count = 1000
 
 // Commits many changes at once, since a command for each would take minutes.
 fn add_changes(folder: Path, count: Int, allergen: Str) {
+  require count > 0
+
   writer = store.open_to_write(folder)
   var state = copy writer.snapshot.state(), entries = List<Entry>()
   for index in 0..count {
+    invariant entries.size == index
+      and lead(writer.snapshot.state().position, entries, state.position)
+    invariant gives_menu(writer.snapshot.state().menu, entries, state.menu)
+
     name = "Dish {index % dish_count}"
     after = Dish { price: Amount.units(state.position.number), allergens: ["soy", allergen] }
     change = Change { name, before: state.menu.dish(name), after }
