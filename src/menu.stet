@@ -27,6 +27,9 @@ pub Menu is Json
 pub Change is Json
 
 pub fn warns_of(dish: Dish?, allergen: Str) -> Bool {
+  // Most claims about warnings are worded with this function, so it has one of its own.
+  claim result == (dish is some(listed) and any warning in listed.allergens { warning == allergen })
+
   dish is some(listed) and listed.allergens.has(allergen)
 }
 
@@ -74,6 +77,10 @@ pub fn edited(dish: Dish?, request: Edit) -> Dish? {
 }
 
 pub fn Change.added_warnings(self) -> List<Text> {
+  claim every allergen: Text {
+    result.has(allergen) == (warns_of(@after, allergen) and not warns_of(@before, allergen))
+  }
+
   dish = @after else return []
   dish.allergens.filter(allergen => not warns_of(@before, allergen))
 }
@@ -83,6 +90,13 @@ pub fn Menu.dish(self, name: Str) -> Dish? { @dishes.get(name) }
 // Returns the name as the menu spells it, so that "satay" can't become a second Satay that lacks
 // the first one's warnings.
 pub fn Menu.spelling_of(self, name: Str) -> Text {
+  claim unicode.name_key(result) == unicode.name_key(name)
+  claim if any listed, _ in @dishes { unicode.name_key(listed) == unicode.name_key(name) } {
+    @dishes.has(result)
+  } else {
+    result == name
+  }
+
   key = unicode.name_key(name)
   for listed, _ in @dishes {
     if unicode.name_key(listed) == key { return listed }

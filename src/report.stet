@@ -3,7 +3,7 @@ import time
 import unicode
 import ./history { Entry, Fork, Position }
 import ./menu { Change, Dish }
-import ./state { State, Stranded }
+import ./state { MissingWarning, State, Stranded }
 
 fn listed(allergens: [Text]) -> Text { allergens.join(", ") }
 
@@ -76,6 +76,8 @@ pub fn stranded_count(changes: [Stranded]) -> Text {
 }
 
 pub fn menu_text(state: State) -> Text {
+  claim every warning in state.missing_warnings() { result.contains(warning_line(warning)) }
+
   var rows = state.menu.dishes.map((name, dish) => dish_row(name, dish))
   rows.sort_by(row => unicode.name_key(row[0]))
   "{state.role.name} at {position_text(state.position)}\n"
@@ -85,15 +87,17 @@ pub fn menu_text(state: State) -> Text {
 
 // Whoever reads a menu has to learn that something was set aside, without having to ask.
 fn alerts(state: State) -> Text {
+  claim every warning in state.missing_warnings() { result.contains(warning_line(warning)) }
+
   if state.stranded.is_empty() { return "" }
 
   var text = "! {stranded_count(state.stranded)} for the manager to read\n"
-  for warning in state.missing_warnings() {
-    text.add("! {warning.dish} may contain {warning.allergen}: ")
-    text.add("that warning was set aside (#{warning.number})\n")
-  }
-
+  for warning in state.missing_warnings() { text.add(warning_line(warning)) }
   text
+}
+
+fn warning_line(warning: MissingWarning) -> Text {
+  "! {warning.dish} may contain {warning.allergen}: that warning was set aside (#{warning.number})\n"
 }
 
 fn dish_row(name: Str, dish: Dish) -> List<Text> { [name, "{dish.price}", warnings(dish)] }

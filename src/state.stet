@@ -60,6 +60,11 @@ pub fn State.is_empty(self) -> Bool { @position.number == 0 }
 
 spec fn State.warns(self, name: Str, allergen: Str) -> Bool { warns_of(@menu.dish(name), allergen) }
 
+// Like `warns`, however the menu spells the dish.
+spec fn State.shows(self, name: Str, allergen: Str) -> Bool {
+  @warns(@menu.spelling_of(name), allergen)
+}
+
 // Moves forward by one entry.
 pub fn State.apply(edit self, entry: Entry) {
   // It takes the very next entry of its own history, and no other.
@@ -99,6 +104,18 @@ pub fn State.edit_dish(edit self, name: Str, request: Edit, stamp: Stamp) -> Ent
       other == (old self).menu.spelling_of(name)
         and (request is :remove or request is :unwarn(named) and named == allergen)
     }
+  }
+
+  // A primary takes any warning for a dish that it lists, however that's spelled.
+  spec listed = (old self).menu.spelling_of(name)
+  claim if old @role is :primary
+      and (old self).menu.dish(listed) is not none
+      and request is :warn(_) {
+    succeeds
+  }
+
+  claim if succeeds and request is :add(_, allergens) | :warn(allergens) {
+    every allergen in allergens { @warns(listed, allergen) }
   }
 
   if @role is not :primary { fail NotPrimary {} }
@@ -302,6 +319,19 @@ pub fn State.follow(edit self, fork: Fork) {
     }
   }
 
+  // Someone who reads only this copy's menu isn't left unwarned either.
+  claim every name: Text, allergen: Text {
+    if succeeds
+        and (old self).warns(name, allergen)
+        and not @warns(name, allergen)
+        and not @shows(name, allergen) {
+      (any entry in fork.theirs { drops_warning(entry, name, allergen) })
+        or any warning in @missing_warnings() {
+          warning.dish == name and warning.allergen == allergen
+        }
+    }
+  }
+
   if objection_to(fork) is some(objection) { fail objection }
   @set_aside(fork.ours)
   @rewind(fork.ours)
@@ -345,11 +375,42 @@ proof fn number_is_unique(stranded: [Stranded], number: Int) {
   }
 }
 
+// Whether the list has each warning that this change added and the menu lacks.
+spec fn State.lists_missing(self, stranded: Stranded, missing: [MissingWarning]) -> Bool {
+  every dish: Text, allergen: Text {
+    if adds_warning(stranded.entry, dish, allergen) and not @shows(dish, allergen) {
+      missing.has(MissingWarning { number: stranded.number, dish, allergen })
+    }
+  }
+}
+
 pub fn State.missing_warnings(self) -> List<MissingWarning> {
+  // It has every warning that a stranded change added and the menu lacks, and no other.
+  claim every stranded in @stranded { @lists_missing(stranded, result) }
+  claim every warning in result {
+    not @shows(warning.dish, warning.allergen) and any stranded in @stranded {
+      stranded.number == warning.number
+        and adds_warning(stranded.entry, warning.dish, warning.allergen)
+    }
+  }
+
   var missing = List<MissingWarning>()
-  for stranded in @stranded {
+  for at, stranded in @stranded {
+    invariant every done in @stranded[..at] { @lists_missing(done, missing) }
+
     :changed(change) = stranded.entry.event else continue
-    for allergen in change.added_warnings() {
+    added = change.added_warnings()
+    spec earlier = missing
+    for next, allergen in added {
+      invariant every warning in earlier { missing.has(warning) }
+      invariant every done in added[..next] {
+        @shows(change.name, done) or missing.has(MissingWarning {
+          number: stranded.number,
+          dish: change.name,
+          allergen: done,
+        })
+      }
+
       if menu.warns_of(@menu.dish(@menu.spelling_of(change.name)), allergen) { continue }
       missing.push(MissingWarning { number: stranded.number, dish: change.name, allergen })
     }
