@@ -9,57 +9,105 @@ with scenarios
 
 type Folder = a | b | c
 type Food = curry | satay
-type Allergen = egg | peanut
-type Action = add | price | warn(Allergen) | unwarn(Allergen) | remove
+type Allergen = egg | peanut | soy
+type Allergens = List<Allergen> where it.size <= 3  // These may repeat.
+type Action = add(Allergens) | price | warn(Allergen, Allergens) | unwarn(Allergen) | remove
+
+// How the manager types the dish and its allergens.
+type Case = lower | upper
+
+data Act { food: Food, case: Case, action: Action }
 
 type Step =
-  | act(Folder, Food, Action)
+  | act(Folder, Act)
   | ship(Folder, Folder)
   | promote(Folder, over: Folder?)
   | dismiss_oldest(Folder)
+  | dismiss_newest(Folder)
 
 // Each record has the serial number of the step that made it, which is also the price that it sets.
-data Record { serial: Int, term: Int, action: (Food, Action)? }
-data Served { price: Int, allergens: List<Text> }
-data SetAside { number: Int, position: Int, record: Record }
+data Record { serial: Int, term: Int, act: Act? }
+data Served { name: Text, price: Int, allergens: List<Allergen> = [] }
+
+// The dish is as it was spelled then, and `warnings` are those that it didn't have before.
+data SetAside { number: Int, line: Text, food: Food, name: Text, warnings: List<Allergen> }
 
 data Site {
   is_primary: Bool = false,
-  history: List<Record> = [Record { serial: 0, term: 1, action: none }],
+  history: List<Record> = [Record { serial: 0, term: 1, act: none }],
   set_aside: List<SetAside> = [],
   set_aside_ever: Int = 0,
 }
 
 fn Site.term(self) -> Int { @history[@history.size - 1].term }
 
-fn Site.served(self, food: Food) -> Served? {
-  var served: Served? = none
-  for record in @history {
-    (target, action) = record.action else continue
-    if target != food { continue }
-    var dish = served else Served { price: record.serial, allergens: [] }
-    match action {
-      :add | :price | :remove => dish.price = record.serial
-      :warn(allergen) => dish.allergens.push(allergen.name)
-      :unwarn(allergen) => dish.allergens.retain(other => other != allergen.name)
-    }
+fn Case.typed(self, word: Str) -> Text {
+  if self is :upper { word.upper_ascii() } else { word }
+}
 
-    served = if action is :remove { none } else { dish }
+fn Action.given(self) -> List<Allergen> {
+  match self {
+    :add(allergens) => allergens
+    :warn(first, others) => [first] + others
+    else => []
+  }
+}
+
+fn served(history: [Record], food: Food) -> Served? {
+  var found: Served? = none
+  for record in history {
+    act = record.act else continue
+    if act.food != food { continue }
+    var dish = found else Served { name: act.case.typed(food.name), price: record.serial }
+    if act.action is :price { dish.price = record.serial }
+    if act.action is :unwarn(allergen) { dish.allergens.retain(other => other != allergen) }
+    for allergen in act.action.given() { dish.allergens.push_unique(allergen) }
+    found = if act.action is :remove { none } else { dish }
   }
 
-  served
+  found
+}
+
+fn Site.served(self, food: Food) -> Served? { served(@history, food) }
+
+fn listed(allergens: [Allergen]) -> Text { allergens.map(allergen => allergen.name).join(", ") }
+
+fn Served.warnings(self) -> Text {
+  if @allergens.is_empty() { "no warnings" } else { "contains {listed(@allergens)}" }
+}
+
+// What the manager should get to read about the last record of this history.
+fn set_aside(history: [Record], act: Act, number: Int) -> SetAside {
+  before = served(history[..history.size - 1], act.food) else Served { name: "", price: 0 }
+  after = served(history, act.food) else before
+  warnings = after.allergens.filter(allergen => not before.allergens.has(allergen))
+  what = match act.action {
+    :add(_) => "added at {after.price}.00 ({after.warnings()})"
+    :price => "price {before.price}.00 -> {after.price}.00"
+    :warn(_, _) => "warning added: {listed(warnings)}"
+    :unwarn(allergen) => "warning taken off: {allergen.name}"
+    :remove => "removed (was {before.price}.00, {before.warnings()})"
+  }
+
+  place = "position {history.size}, term {history[history.size - 1].term}"
+  line = "#{number} {place}: {after.name}: {what}"
+  SetAside { number, line, food: act.food, name: after.name, warnings }
 }
 
 fn Site.warns(self, food: Food, allergen: Allergen) -> Bool {
-  @served(food) is some(dish) and dish.allergens.has(allergen.name)
+  @served(food) is some(dish) and dish.allergens.has(allergen)
 }
 
 // The methods that stand for commands return whether the command is allowed.
-fn Site.act(edit self, food: Food, action: Action, serial: Int) -> Bool {
-  if not @is_primary or (action is :add) != (@served(food) is none) { return false }
+fn Site.act(edit self, act: Act, serial: Int) -> Bool {
+  Act { food, action, .. } = act
+  if not @is_primary or (action is :add(_)) != (@served(food) is none) { return false }
   if action is :unwarn(allergen) and not @warns(food, allergen) { return false }
-  if action is :warn(allergen) and @warns(food, allergen) { return true }
-  @history.push(Record { serial, term: @term(), action: (food, action) })
+  if action is :warn(_, _) and action.given().all(allergen => @warns(food, allergen)) {
+    return true
+  }
+
+  @history.push(Record { serial, term: @term(), act })
   true
 }
 
@@ -69,9 +117,10 @@ fn Site.receive(edit self, source: Site) -> Bool {
   if not is_only_behind and source.term() <= @term() { return false }
 
   for index, record in copy @history {
-    if record.action is none or source.history.has(record) { continue }
+    act = record.act else continue
+    if source.history.has(record) { continue }
     @set_aside_ever += 1
-    @set_aside.push(SetAside { number: @set_aside_ever, position: index + 1, record })
+    @set_aside.push(set_aside(@history[..index + 1], act, @set_aside_ever))
   }
 
   (@history, @is_primary) = (source.history, false)
@@ -80,7 +129,7 @@ fn Site.receive(edit self, source: Site) -> Bool {
 
 fn Site.promote(edit self, rival_term: Int, serial: Int) {
   if @is_primary and @term() > rival_term { return }
-  @history.push(Record { serial, term: max(@term(), rival_term) + 1, action: none })
+  @history.push(Record { serial, term: max(@term(), rival_term) + 1, act: none })
   @is_primary = true
 }
 
@@ -89,9 +138,7 @@ fn Site.expected_menu(self) -> List<Text> {
   var lines: List<Text> = ["{role} at position {@history.size}, term {@term()}"]
   for food in Food.all {
     dish = @served(food) else continue
-    allergens = dish.allergens.join(", ")
-    warnings = if allergens == "" { "no warnings" } else { "contains {allergens}" }
-    lines.push("{food.name} {dish.price}.00 {warnings}")
+    lines.push("{dish.name} {dish.price}.00 {dish.warnings()}")
   }
 
   if not @set_aside.is_empty() {
@@ -100,8 +147,9 @@ fn Site.expected_menu(self) -> List<Text> {
   }
 
   for change in @set_aside {
-    if change.record.action is some((food, :warn(allergen))) and not @warns(food, allergen) {
-      warning = "{food.name} may contain {allergen.name}"
+    for allergen in change.warnings {
+      if @warns(change.food, allergen) { continue }
+      warning = "{change.name} may contain {allergen.name}"
       lines.push("! {warning}: that warning was set aside (#{change.number})")
     }
   }
@@ -114,28 +162,27 @@ fn expect_match(folder: Folder, site: Site) {
   expect shown == site.expected_menu()
 
   if site.set_aside.is_empty() { return }
-  listed = untimed(ok("stranded {folder.name}")).map(line => line.cut(':').0 + "")
-  expect listed == site.set_aside.map(change => {
-    "#{change.number} position {change.position}, term {change.record.term}"
-  })
+  expect untimed(ok("stranded {folder.name}")) == site.set_aside.map(change => change.line)
 }
 
-fn act_command(folder: Folder, food: Food, action: Action, serial: Int) -> Text {
-  match action {
-    :add => "add {folder.name} {food.name} {serial}"
-    :price => "price {folder.name} {food.name} {serial}"
-    :warn(allergen) => "warn {folder.name} {food.name} {allergen.name}"
-    :unwarn(allergen) => "unwarn {folder.name} {food.name} {allergen.name}"
-    :remove => "remove {folder.name} {food.name}"
+fn act_command(folder: Folder, act: Act, serial: Int) -> Text {
+  dish = "{folder.name} {act.case.typed(act.food.name)}"
+  given = act.action.given().map(allergen => " {act.case.typed(allergen.name)}").join("")
+  match act.action {
+    :add(_) => "add {dish} {serial}{given}"
+    :price => "price {dish} {serial}"
+    :warn(_, _) => "warn {dish}{given}"
+    :unwarn(allergen) => "unwarn {dish} {act.case.typed(allergen.name)}"
+    :remove => "remove {dish}"
   }
 }
 
 // Takes the step in the model. Returns its command, whether that's allowed, and the copy it's for.
 fn take_step(edit sites: List<Site>, step: Step, serial: Int) -> (Text, Bool, Folder) {
   match step {
-    :act(folder, food, action) => {
-      is_allowed = sites[Int(folder)].act(food, action, serial)
-      (act_command(folder, food, action, serial), is_allowed, folder)
+    :act(folder, act) => {
+      is_allowed = sites[Int(folder)].act(act, serial)
+      (act_command(folder, act, serial), is_allowed, folder)
     }
     :ship(from, to) => {
       source = sites[Int(from)]
@@ -147,10 +194,11 @@ fn take_step(edit sites: List<Site>, step: Step, serial: Int) -> (Text, Bool, Fo
       option = over.map(other => " --over {other.name}") else ""
       ("promote {folder.name}{option}", true, folder)
     }
-    :dismiss_oldest(folder) => {
+    :dismiss_oldest(folder) | :dismiss_newest(folder) => {
       edit site = sites[Int(folder)]
       has_one = not site.set_aside.is_empty()
-      number = if has_one { site.set_aside.remove(0).number } else { site.set_aside_ever + 1 }
+      at = if step is :dismiss_oldest(_) { 0 } else { site.set_aside.size - 1 }
+      number = if has_one { site.set_aside.remove(at).number } else { site.set_aside_ever + 1 }
       ("dismiss {folder.name} {number}", has_one, folder)
     }
   }
@@ -181,24 +229,45 @@ test "any commands match the model" (steps: List<Step>) {
   _ = compare(steps)
 }
 
+test "warnings given together, to a dish that's now spelled another way, match the model" {
+  steps: List<Step> = [
+    :act(:a, Act { food: :curry, case: :upper, action: :add([:peanut, :egg, :peanut]) }),
+    :act(:a, Act { food: :curry, case: :lower, action: :warn(:egg, [:soy]) }),
+    :promote(:b, none),
+    :act(:b, Act { food: :curry, case: :lower, action: :add([:egg]) }),
+    :ship(:b, :a),
+    :act(:b, Act { food: :curry, case: :upper, action: :warn(:soy, [:peanut]) }),
+    :ship(:b, :a),
+    :act(:b, Act { food: :curry, case: :upper, action: :remove }),
+    :ship(:b, :a),
+  ]
+  expect compare(steps) == 2
+}
+
+fn random_allergen(edit rng: random.Rng) -> Allergen { Allergen.all[rng.below(3)] }
+
+fn random_act(edit rng: random.Rng) -> Act {
+  allergen = random_allergen(edit rng)
+  others = List.filled_by(rng.below(3), _ => random_allergen(edit rng))
+  action: Action = match rng.below(7) {
+    0 | 1 => :add(others)
+    2 => :price
+    3 | 4 => :warn(allergen, others)
+    5 => :unwarn(allergen)
+    else => :remove
+  }
+
+  Act { food: Food.all[rng.below(2)], case: Case.all[rng.below(2)], action }
+}
+
 fn random_step(edit rng: random.Rng) -> Step {
   (folder, other) = (Folder.all[rng.below(3)], Folder.all[rng.below(3)])
-  allergen = Allergen.all[rng.below(2)]
-  actions: [Action] = [
-    :add,
-    :add,
-    :price,
-    :warn(allergen),
-    :warn(allergen),
-    :unwarn(allergen),
-    :remove,
-  ]
   match rng.below(20) {
     0 => :promote(folder, other)
     1 | 2 => :promote(folder, none)
-    3 => :dismiss_oldest(folder)
+    3 => if rng.below(2) == 0 { :dismiss_oldest(folder) } else { :dismiss_newest(folder) }
     4..=7 => :ship(other, folder)
-    else => :act(folder, Food.all[rng.below(2)], actions[rng.below(actions.size)])
+    else => :act(folder, random_act(edit rng))
   }
 }
 

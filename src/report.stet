@@ -97,7 +97,8 @@ fn alerts(state: State) -> Text {
 }
 
 fn warning_line(warning: MissingWarning) -> Text {
-  "! {warning.dish} may contain {warning.allergen}: that warning was set aside (#{warning.number})\n"
+  MissingWarning { number, dish, allergen } = warning
+  "! {dish} may contain {allergen}: that warning was set aside (#{number})\n"
 }
 
 fn dish_row(name: Str, dish: Dish) -> List<Text> { [name, "{dish.price}", warnings(dish)] }
