@@ -2,7 +2,7 @@
 import tasks
 import server/scenarios { check_all_or_nothing, check_concurrent, power_loss, run_command }
 import ./main
-import ./scene { ok }
+import ./scene { ok, untimed }
 
 with scenarios
 
@@ -27,13 +27,37 @@ fn with_failover(story: fn()) {
   })
 }
 
-fn check_write(command: Str, folder: Str) {
+// Later still, a has taken over from c. Besides the change that it set aside before, c has four
+// that a lacks, from two terms, with its own promotion among them.
+fn with_second_failover(story: fn()) {
+  with_failover(() => {
+    for command in [
+      "ship b a",
+      "warn b Soup milk egg",
+      "unwarn b Satay soy",
+      "ship b c",
+      "promote c",
+      "add c Curry 9 peanut",
+      "remove c Soup",
+      "promote a --over c",
+      "warn a Soup egg",
+    ] {
+      _ = ok(command)
+    }
+
+    story()
+  })
+}
+
+fn check_in_scene(command: Str, folder: Str) {
   reads: List<Text> = ["menu {folder}", "stranded {folder}", "check {folder}"]
 
   // A new entry has a random id, so the files differ from run to run. `check` reads them in full.
   files: List<Text> = ["{folder}/log", "{folder}/checkpoint"]
-  with_failover(() => check_all_or_nothing(command, reads: reads, ignored_files: files))
+  check_all_or_nothing(command, reads: reads, ignored_files: files)
 }
+
+fn check_write(command: Str, folder: Str) { with_failover(() => check_in_scene(command, folder)) }
 
 test "whatever fails, init is all or nothing" {
   set_time_limit(120s)
@@ -70,6 +94,51 @@ test "whatever fails, a dismissal is all or nothing" {
   check_write("dismiss c 1", "c")
 }
 
+test "whatever fails, undoing several changes on a copy that has a stranded one is all or nothing" {
+  set_time_limit(120s)
+  with_second_failover(() => check_in_scene("ship a c", "c"))
+}
+
+test "whatever fails, dismissing several changes is all or nothing" {
+  set_time_limit(120s)
+  with_second_failover(() => {
+    _ = ok("ship a c")
+    check_in_scene("dismiss c 4 1", "c")
+  })
+}
+
+// The tests above compare a command with its own untroubled run. This one spells out the answer.
+test "a return that's interrupted twice still sets each change aside once, in order" {
+  set_time_limit(120s)
+  with_second_failover(() => {
+    simulate(() => {
+      for _ in 0..2 { _ = run_command("ship a c") }
+    })
+
+    _ = ok("ship a c")
+    power_loss()
+    expect untimed(ok("stranded c")) == [
+      "#1 position 3, term 1: Satay: warning added: peanut",
+      "#2 position 5, term 2: Soup: warning added: milk, egg",
+      "#3 position 6, term 2: Satay: warning taken off: soy",
+      "#4 position 8, term 3: Curry: added at 9.00 (contains peanut)",
+      "#5 position 9, term 3: Soup: removed (was 4.00, contains celery, milk, egg)",
+    ]
+    expect ok("menu c") == """
+      replica at position 6, term 4
+      Satay  8.50  contains soy
+      Soup   4.00  contains celery, egg
+      ! 5 stranded changes for the manager to read
+      ! Satay may contain peanut: that warning was set aside (#1)
+      ! Soup may contain milk: that warning was set aside (#2)
+      ! Curry may contain peanut: that warning was set aside (#4)
+
+      """
+    expect ok("log c") == ok("log a")
+    expect ok("check c") == "the menu matches the log at position 6, term 4\n"
+  })
+}
+
 test "a primary never loses a change that it has shipped" {
   set_time_limit(120s)
   with_failover(() => {
@@ -99,6 +168,14 @@ test "two commands at once act as if one ran after the other" {
   (first, second) = each((pair.first, pair.second), (pair.second, pair.first))
   reads: List<Text> = ["menu a", "menu b", "menu c", "menu new"]
   with_failover(() => check_concurrent(first, second, reads: reads))
+}
+
+test "a command that meets a second return acts as if it ran before or after it" {
+  set_time_limit(120s)
+  other = each("dismiss c 1", "dismiss c 2", "warn c Curry fish", "ship a c", "menu c", "ship c b")
+  (first, second) = each(("ship a c", other), (other, "ship a c"))
+  reads: List<Text> = ["menu b", "menu c", "check c"]
+  with_second_failover(() => check_concurrent(first, second, reads: reads))
 }
 
 test "managers and shippers who all work at once lose no warning" {

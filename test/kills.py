@@ -38,6 +38,7 @@ for turn in range(ROUNDS):
     kill_and_repeat(primary, "price", primary, "Satay", str(turn))
     kill_and_repeat(standby, "ship", primary, standby)
     kill_and_repeat(primary, "warn", primary, "Satay", f"nut-{turn}")
+    kill_and_repeat(primary, "warn", primary, "Satay", f"seed-{turn}")
     kill_and_repeat(standby, "promote", standby)
     kill_and_repeat(primary, "ship", standby, primary)
     primary, standby = standby, primary
@@ -45,4 +46,5 @@ for turn in range(ROUNDS):
 assert run("log", "a") == run("log", "b")
 assert len(run("log", "a").splitlines()) == 2 + 2 * ROUNDS
 stranded = [line.split()[-1] for line in (run("stranded", "a") + run("stranded", "b")).splitlines()]
-assert sorted(stranded) == sorted(f"nut-{turn}" for turn in range(ROUNDS)), stranded
+turns = [*range(0, ROUNDS, 2), *range(1, ROUNDS, 2)]  # a was the primary in the even ones.
+assert stranded == [f"{kind}-{turn}" for turn in turns for kind in ("nut", "seed")], stranded
