@@ -1,5 +1,5 @@
 // These tests run the real main on a simulated machine.
-import server/scenarios { read_file, read_file_bytes, run_command, write_file }
+import server/scenarios { CommandResult, read_file, read_file_bytes, run_command, write_file }
 import ./seal
 import ./scene { copy_folder, expect_refusal, ok, untimed }
 
@@ -278,6 +278,26 @@ test "damage to any byte is reported, and is never shown or shipped" (
   })
 }
 
+fn files_of(folder: Str) -> List<List<u8>?> {
+  [read_file_bytes("{folder}/checkpoint"), read_file_bytes("{folder}/log")]
+}
+
+test "a return stops, and changes nothing, at a damaged entry that it has to undo or apply" {
+  with_failover(() => {
+    // Now neither entry is its log's last, which every command reads.
+    _ = ok("price b Soup 5")
+    (folder, word, number) = each(("a", "peanut", 3), ("b", "Soup", 4))
+    var log = read_file_bytes("{folder}/log") else panic("a copy has a log")
+    log[log.find_bytes(word) else panic("the log has that entry")] = 'x'
+    write_file("{folder}/log", log)
+
+    before = files_of("a")
+    stderr = "menulog: {folder} is damaged: entry {number} of its log can't be read\n"
+    expect run_command("ship b a") == CommandResult { exit_code: 3, stderr }
+    expect files_of("a") == before
+  })
+}
+
 // Changes a's checkpoint, and gives it the right checksum.
 fn rewrite_checkpoint(from: Str, to: Str) {
   line = read_file("a/checkpoint") else panic("a copy has a checkpoint")
@@ -294,6 +314,28 @@ test "a checkpoint in which a stranded number is repeated, or would be, is damag
     rewrite_checkpoint(from, to)
     outcome = run_command("dismiss a 1")
     expect outcome.exit_code == 3 and outcome.stderr.starts_with("menulog: a is damaged")
+  })
+}
+
+test "an intact log that ends at another position than the checkpoint's is damaged" {
+  with_primary(() => {
+    rewrite_checkpoint(`"number":2,"term":1`, each(`"number":3,"term":1`, `"number":2,"term":2`))
+    for command in ["menu a", "warn a Satay egg", "ship a b"] {
+      outcome = run_command(command)
+      expect outcome.exit_code == 3 and outcome.stdout == ""
+      expect outcome.stderr.starts_with("menulog: a is damaged")
+    }
+  })
+}
+
+test "a return that finds a menu which its log doesn't give saves nothing" {
+  with_failover(() => {
+    // This is noticed only after both changes were set aside in memory.
+    rewrite_checkpoint("peanut", "sesame")
+    before = files_of("a")
+    stderr = "menulog: entry 4 doesn't fit the history before it\n"
+    expect run_command("ship b a") == CommandResult { exit_code: 3, stderr }
+    expect files_of("a") == before
   })
 }
 
