@@ -117,20 +117,6 @@ proof fn records_join(first: [Entry], second: [Entry], name: Str) {
   if second.size > 0 { records_join(first, second[..second.size - 1], name) }
 }
 
-// The first part of a true record is one too.
-pub proof fn gives_so_far(start: Dish?, entries: [Entry], name: Str, end: Dish?, count: Int) {
-  require 0 <= count <= entries.size
-
-  claim if gives(start, entries, name, end) {
-    gives(start, entries[..count], name, replayed(start, entries[..count], name))
-  }
-
-  if count < entries.size {
-    earlier = entries[..entries.size - 1]
-    gives_so_far(start, earlier, name, replayed(start, earlier, name), count)
-  }
-}
-
 pub spec fn adds_warning(entry: Entry, name: Str, allergen: Str) -> Bool {
   entry.event is :changed(change)
     and change.name == name

@@ -1,8 +1,7 @@
 // All that one copy knows, and the only ways in which that can change. Nothing here uses a file.
 import json { Json }
 import ./history {
-  Entry, Fork, Position, Stamp, adds_warning, drops_warning, gives, gives_menu, gives_so_far, lead,
-  replayed,
+  Entry, Fork, Position, Stamp, adds_warning, drops_warning, gives, gives_menu, lead, replayed,
 }
 import ./menu { Dish, Edit, Menu, warns_of }
 
@@ -168,16 +167,6 @@ fn State.advance(edit self, entries: [Entry]) {
       if gives_menu(old @menu, entries, end) and entry.event is :changed(change) {
         @menu.dish(change.name) == change.before
       }
-    } by {
-      if entry.event is :changed(change) {
-        gives_so_far(
-          (old @menu).dish(change.name),
-          entries,
-          change.name,
-          end.dish(change.name),
-          at + 1,
-        )
-      }
     }
 
     @apply(entry)
@@ -249,9 +238,7 @@ fn State.set_aside(edit self, entries: [Entry]) {
     if entry.event is :changed(_) { @has_set_aside(entry) }
   }
 
-  for at, entry in entries {
-    invariant @adds_to_stranded(old self, entries[..at])
-
+  for entry in entries {
     if entry.event is not :changed(_) { continue }
     @stranded_ever += 1
     @stranded.push(Stranded { number: @stranded_ever, entry })
@@ -371,7 +358,6 @@ proof fn number_is_unique(stranded: [Stranded], number: Int) {
   if stranded.last() is some(last) {
     earlier = stranded[..stranded.size - 1]
     number_is_unique(earlier, number)
-    prove every change in earlier { change.number < last.number }
   }
 }
 

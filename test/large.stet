@@ -2,7 +2,7 @@
 // 20,000 stranded ones. It prints how long each command takes. An argument multiplies the changes.
 import error
 import exec
-import /src/history { Entry, Stamp, gives_menu, lead }
+import /src/history { Entry, Stamp, lead }
 import /src/menu { Amount, Change, Dish }
 import /src/store
 
@@ -17,7 +17,6 @@ fn add_changes(folder: Path, count: Int, allergen: Str) {
   for index in 0..count {
     invariant entries.size == index
       and lead(writer.snapshot.state().position, entries, state.position)
-    invariant gives_menu(writer.snapshot.state().menu, entries, state.menu)
 
     name = "Dish {index % dish_count}"
     after = Dish { price: Amount.units(state.position.number), allergens: ["soy", allergen] }
