@@ -15,7 +15,8 @@
 2. A copy applies changes in order. It never skips one, and never applies one twice.
 3. A returning copy undoes exactly the changes that the new primary doesn't have, even if both logs
    use the same numbers, and then has the new primary's menu.
-4. Every change that's undone is set aside, and stays there until the manager dismisses it.
+4. Every change that's undone is set aside, once, in order and under its own number, and stays there
+   until the manager dismisses it. Nothing else is set aside.
 5. An allergen warning never silently vanishes. It leaves a menu only if someone took it off, removed
    its dish, or the change that added it was set aside.
 6. Only a primary takes edits, and a primary that was replaced can't overwrite a copy that has heard
@@ -39,4 +40,6 @@
 - A promotion takes a position in the log. If it's undone it isn't set aside, as it changed no dish.
 - Stranded changes belong to the copy that undid them, and aren't shipped. Their numbers are never
   reused. One stays listed even if a later failover brings that change back.
+- A set-aside warning that was entered again shows as "may contain" once more if it's later taken off
+  or its dish is removed, until its stranded change is dismissed.
 - A folder that has a `log` but no `checkpoint` counts as damaged, and is never written to.

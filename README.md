@@ -55,25 +55,50 @@ With 1,000 dishes and 200,000 entries, an edit or a small shipment took about 3 
 
 ## What's proved
 
-These are about a copy's state in memory, apart from the last:
+Of a copy's state in memory:
 - An entry is applied if and only if it's the very next one of that copy's history and fits its menu.
-- A replica refuses edits. An edit takes off a warning only if it names that warning or removes the
-  dish. Matching the typed name to a dish is only tested.
+- A replica refuses edits. A primary takes any warning for a dish that it lists, in any spelling. An
+  edit takes off a warning only if it names that warning and its dish, or removes the dish.
 - The search for where two histories parted returns a position that both logs lead on from, with no
   entry in common after it.
-- If a copy's menu matched its own log, then after it follows another, it matches the other's.
-  Anything is undone only for a later term. That following succeeds when it should is only tested.
-- Every change that's undone is set aside, and only dismissing it takes it off that list.
+- If both copies' menus match their logs, one that's only behind, or that meets a later term of the
+  same menu, does follow, and then has the other's dishes. Each of the four objections (unrelated,
+  earlier term, behind, rival) is given in just its own case, and changes nothing.
+- The changes that are undone are set aside, each once and in order, and nothing else is. No two
+  share a number, and no number is reused. `dismiss` drops just those that it names.
 - A warning that goes while following was either taken off by an entry that arrived, or added by a
   change that's now set aside.
+- A menu's text has a "may contain" line for each warning that a stranded change added and the dish
+  now lacks. The list that those lines are made from has no others.
+
+Of what any command saves, including one that's added later:
+- Only a commit writes to a copy's files. A command makes one at most, and fails if that does.
+- A commit's entries lead one by one to its position. If the menu was the one that the copy's whole
+  history gave, it's the one that the new history gives.
+- Entries leave a history only for a later term, and the same commit sets their changes aside. Only
+  `dismiss` saves a stranded list that has lost a change, and it changes nothing else.
 - A commit syncs the log before it saves the checkpoint for its new entries.
+
+The proofs stop at the files: they cover the state and entries that a commit is given, and not the
+bytes that it writes or that are read back. They also take two entries with the same number, term and
+random 63-bit id to be the same entry, with the same history before it.
+
+## What's checked as it runs
+
+- Whatever a command reads has to pass its checksum, and each entry has to be at the position that
+  led to it. Every command reads the checkpoint and the log's last entry, but only `log`, `check` and
+  a first shipment read the whole history.
+- A checkpoint's stranded numbers have to go up, and stay within the count of those ever given.
+- Each change that's applied or undone has to fit the menu. `check` replays them all, and compares
+  the result with the checkpoint.
 
 ## What's only tested
 
+- That what's committed is read back the same, and that the checks above catch damage.
 - That each kind of write is all or nothing, and lasts once it reports success. A simulation tries a
-  kill, a power cut and a failing disk at its file operations, and a script sends real kills.
+  kill, a power cut and a failing disk at its file operations, and a script sends real kills. Both
+  include undoing several changes on a copy that already has stranded ones.
 - That commands which run at the same time act as if they took turns.
-- That the commands fit together, and what they print, including the warnings under a menu. Random
-  edits, shipments and failovers among three copies are compared with a plain model.
-- That damage is reported. Checksums are checked on whatever a command reads. Every command reads the
-  checkpoint and the log's last entry, and `check` replays the whole history.
+- That a command line becomes the right edit, that a command which is allowed gets as far as its
+  commit, and the wording and printing of its output. Random edits, shipments and failovers among
+  three copies are compared with a plain model, with several allergens at once and in either case.
