@@ -330,6 +330,7 @@ pub fn State.follow(edit self, fork: Fork) {
 // Whether this is the earlier state, less any number of its stranded changes.
 pub spec fn State.only_drops_stranded(self, earlier: State) -> Bool {
   identical(@menu, earlier.menu)
+    and @position == earlier.position
     and @role == earlier.role
     and @stranded_ever == earlier.stranded_ever
     and every change in @stranded { earlier.stranded.has(change) }
