@@ -33,6 +33,14 @@ test "a manager edits dishes and reads the menu" {
   })
 }
 
+test "an allergen keeps its letters" {
+  with_primary(() => {
+    expect ok("warn a Satay Eiweiß γάλακτος")
+      == "position 3, term 1: Satay: warning added: eiweiß, γάλακτος\n"
+    expect ok("menu a").lines()[1] == "Satay  8.50  contains soy, eiweiß, γάλακτος"
+  })
+}
+
 test "the log lists the history, oldest first" {
   with_primary(() => {
     expect untimed(ok("log a")) == [
