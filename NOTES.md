@@ -24,8 +24,9 @@
 7. Damage to a copy's files is reported. It's never shown as a menu or shipped to another copy.
 
 ## Other rules that a user would notice
-- Dish names are matched without regard to case, and keep the spelling that they were added with.
-  Allergens are free text, kept in lower case. Neither can be blank or have control characters.
+- Dish names and allergens are free text, and are matched without regard to case. Each keeps the
+  spelling that it was added with, an allergen in lower case. Neither can be blank or have control
+  characters.
 - A price has at most two decimal places, isn't negative, and has no currency.
 - `add` refuses a dish that's already listed, unless it's exactly the same, so it can't replace
   warnings. A dish that's removed and added again has only the warnings that it's given then.

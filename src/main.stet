@@ -49,8 +49,7 @@ data Promotion {
 Command is cli.Cli
 Promotion is cli.Cli { over as "--over OTHER" }
 
-// "Peanut" and "peanut" are one warning.
-fn allergen_of(typed: Str) -> Text { unicode.name_key(typed) }
+fn allergen_of(typed: Str) -> Text { unicode.lower(unicode.trim(typed)) }
 
 fn allergens_of(typed: [Name]) -> List<Text> { typed.map(name => allergen_of(name)) }
 

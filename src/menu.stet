@@ -33,11 +33,41 @@ pub fn warns_of(dish: Dish?, allergen: Str) -> Bool {
   dish is some(listed) and listed.allergens.has(allergen)
 }
 
+fn has_name(names: [Text], name: Str) -> Bool {
+  key = unicode.name_key(name)
+  names.any(other => unicode.name_key(other) == key)
+}
+
+// Like `warns_of`, however the dish spells the allergen. "Eiweiß" and "EIWEISS" are one warning.
+pub fn mentions(dish: Dish?, allergen: Str) -> Bool {
+  claim result
+    == (dish is some(listed) and any warning in listed.allergens {
+      unicode.name_key(warning) == unicode.name_key(allergen)
+    })
+
+  dish is some(listed) and has_name(listed.allergens, allergen)
+}
+
+fn Dish.is_same_as(self, other: Dish) -> Bool {
+  @price == other.price
+    and @allergens.map(name => unicode.name_key(name))
+      == other.allergens.map(name => unicode.name_key(name))
+}
+
 fn with_warnings(take dish: Dish, allergens: [Text]) -> Dish {
   claim every allergen in (old dish).allergens { result.allergens.has(allergen) }
-  claim every allergen in allergens { result.allergens.has(allergen) }
+  claim every allergen in allergens {
+    any warning in result.allergens { unicode.name_key(warning) == unicode.name_key(allergen) }
+  }
 
-  for allergen in allergens { dish.allergens.push_unique(allergen) }
+  for at, allergen in allergens {
+    invariant every done in allergens[..at] {
+      any warning in dish.allergens { unicode.name_key(warning) == unicode.name_key(done) }
+    }
+
+    if not has_name(dish.allergens, allergen) { dish.allergens.push(allergen) }
+  }
+
   dish
 }
 
@@ -46,13 +76,16 @@ pub fn edited(dish: Dish?, request: Edit) -> Dish? {
   // A warning goes only if the manager names it, or removes the dish.
   claim every allergen: Text {
     if succeeds and warns_of(dish, allergen) and not warns_of(result, allergen) {
-      request is :remove or request is :unwarn(named) and named == allergen
+      request is :remove
+        or request is :unwarn(named) and unicode.name_key(named) == unicode.name_key(allergen)
     }
   }
 
   // Every warning that the manager gives is on the dish, and a listed dish never refuses one.
   claim if succeeds and request is :add(_, allergens) | :warn(allergens) {
-    every allergen in allergens { warns_of(result, allergen) }
+    result is some(made) and every allergen in allergens {
+      any warning in made.allergens { unicode.name_key(warning) == unicode.name_key(allergen) }
+    }
   }
 
   claim if dish is not none and request is :warn(_) { succeeds }
@@ -60,17 +93,19 @@ pub fn edited(dish: Dish?, request: Edit) -> Dish? {
   match (request, dish) {
     (:add(price, allergens), _) => {
       added = with_warnings(Dish { price, allergens: [] }, allergens)
+      listed = dish else return added
 
       // Adding the very same dish again is allowed, so that an interrupted command can be repeated.
-      if dish is some(listed) and listed != added { fail Refusal.dish_exists }
-      added
+      if not listed.is_same_as(added) { fail Refusal.dish_exists }
+      listed
     }
     (_, none) => fail Refusal.no_such_dish
     (:reprice(price), some(listed)) => Dish { ..listed, price }
     (:warn(allergens), some(listed)) => with_warnings(listed, allergens)
     (:unwarn(allergen), some(listed)) => {
-      if not listed.allergens.has(allergen) { fail Refusal.no_such_warning }
-      Dish { ..listed, allergens: listed.allergens.filter(other => other != allergen) }
+      if not has_name(listed.allergens, allergen) { fail Refusal.no_such_warning }
+      key = unicode.name_key(allergen)
+      Dish { ..listed, allergens: listed.allergens.filter(other => unicode.name_key(other) != key) }
     }
     (:remove, some(_)) => none
   }

@@ -1,9 +1,10 @@
 // All that one copy knows, and the only ways in which that can change. Nothing here uses a file.
 import json { Json }
+import unicode
 import ./history {
   Entry, Fork, Position, Stamp, adds_warning, drops_warning, gives, gives_menu, lead, replayed,
 }
-import ./menu { Dish, Edit, Menu, warns_of }
+import ./menu { Dish, Edit, Menu, mentions, warns_of }
 
 pub type Role = primary | replica
 
@@ -59,9 +60,9 @@ pub fn State.is_empty(self) -> Bool { @position.number == 0 }
 
 spec fn State.warns(self, name: Str, allergen: Str) -> Bool { warns_of(@menu.dish(name), allergen) }
 
-// Like `warns`, however the menu spells the dish.
+// Like `warns`, however the menu spells the dish and the allergen.
 spec fn State.shows(self, name: Str, allergen: Str) -> Bool {
-  @warns(@menu.spelling_of(name), allergen)
+  mentions(@menu.dish(@menu.spelling_of(name)), allergen)
 }
 
 // Moves forward by one entry.
@@ -101,7 +102,8 @@ pub fn State.edit_dish(edit self, name: Str, request: Edit, stamp: Stamp) -> Ent
   claim every other: Text, allergen: Text {
     if succeeds and (old self).warns(other, allergen) and not @warns(other, allergen) {
       other == (old self).menu.spelling_of(name)
-        and (request is :remove or request is :unwarn(named) and named == allergen)
+        and (request is :remove
+          or request is :unwarn(named) and unicode.name_key(named) == unicode.name_key(allergen))
     }
   }
 
@@ -114,7 +116,7 @@ pub fn State.edit_dish(edit self, name: Str, request: Edit, stamp: Stamp) -> Ent
   }
 
   claim if succeeds and request is :add(_, allergens) | :warn(allergens) {
-    every allergen in allergens { @warns(listed, allergen) }
+    every allergen in allergens { mentions(@menu.dish(listed), allergen) }
   }
 
   if @role is not :primary { fail NotPrimary {} }
@@ -398,7 +400,7 @@ pub fn State.missing_warnings(self) -> List<MissingWarning> {
         })
       }
 
-      if menu.warns_of(@menu.dish(@menu.spelling_of(change.name)), allergen) { continue }
+      if mentions(@menu.dish(@menu.spelling_of(change.name)), allergen) { continue }
       missing.push(MissingWarning { number: stranded.number, dish: change.name, allergen })
     }
   }
