@@ -41,6 +41,20 @@ test "an allergen keeps its letters" {
   })
 }
 
+test "a dish that looks just like a listed one isn't added without its warnings" {
+  with_primary(() => {
+    _ = ok("add a 'Chicken satay' 9 peanut")
+    pasted = each("Chicken\u{a0}satay", "Chicken satay\u{200b}", "Chicken  satay")
+    expect_refusal("add a '{pasted}' 9", "{pasted} is already on the menu")
+  })
+}
+
+test "a name that's invisible is blank" {
+  with_primary(() => {
+    expect run_command(each("add a \u{200b} 1", "warn a Satay \u{feff}")).exit_code == 2
+  })
+}
+
 test "the log lists the history, oldest first" {
   with_primary(() => {
     expect untimed(ok("log a")) == [
