@@ -1,6 +1,6 @@
 // How names that people type are shown and matched, in any alphabet.
 import unicode
-import server/scenarios
+import server/scenarios { run_command }
 import ./main
 import ./scene { ok }
 
@@ -51,5 +51,69 @@ test "a set-aside warning keeps its letters, and counts as entered again in capi
     _ = ok("warn b Satay EIWEISS")
     _ = ok("ship b a")
     expect not ok("menu a").contains("may contain")
+  })
+}
+
+// A reader can't tell one of these from another. The command line refuses those that are unsafe.
+const spaces = chars_where(char => char.is_space() and not char.is_unsafe_to_print())
+
+const invisibles = chars_where(char => {
+  unicode.is_default_ignorable(char)
+    and unicode.category(char) is not :unassigned
+    and not char.is_unsafe_to_print()
+})
+
+type Picks = List<u16> where it.size <= 3
+
+fn picked(chars: [Char], picks: Picks) -> Text {
+  text_of(picks.map(pick => chars[Int(pick) % chars.size]))
+}
+
+// What a name may pick up as it's typed or pasted, without reading any differently.
+data Clutter { at_ends: Picks, in_word: Picks, space: u8, after_space: Picks }
+
+fn Clutter.name(self, first_word: Str, second_word: Str) -> Text {
+  ends = picked(spaces + invisibles, @at_ends)
+  first = "{first_word[..1]}{picked(invisibles, @in_word)}{first_word[1..]}"
+  gap = picked(spaces, [@space]) + picked(spaces + invisibles, @after_space)
+  "'{ends}{first}{gap}{second_word}{ends}'"
+}
+
+test "names that read the same are one dish, with one set of warnings" (
+  first: Clutter,
+  second: Clutter,
+) {
+  (dish, allergen) = (first.name("Chicken", "satay"), first.name("tree", "nuts"))
+  (same_dish, same_allergen) = (second.name("Chicken", "satay"), second.name("tree", "nuts"))
+  with_primary(() => {
+    for command in ["ship a b", "add a {dish} 9 {allergen}"] { _ = ok(command) }
+    expect run_command("add a {same_dish} 9").exit_code == 1
+    expect ok("warn a {same_dish} {same_allergen}").ends_with("is already that way\n")
+
+    for command in ["promote b", "add b {same_dish} 9 {same_allergen}", "ship b a"] {
+      _ = ok(command)
+    }
+
+    expect not ok("menu a").contains("may contain")
+    _ = ok("unwarn b {dish} {allergen}")
+    expect ok("menu b").lines().size == 2 and ok("menu b").ends_with("no warnings\n")
+  })
+}
+
+test "a name with nothing to read is never saved" (picks: Picks) {
+  blank = "'{picked(spaces + invisibles, picks)}'"
+  with_primary(() => {
+    _ = ok("add a Satay 8")
+    for command in ["add a {blank} 1", "add a Soup 1 {blank}", "warn a Satay {blank}"] {
+      expect run_command(command).exit_code == 2
+    }
+  })
+}
+
+test "names that read differently are different dishes" {
+  with_primary(() => {
+    for name in ["Pâte", "Pâté", "Pate", "Pat e", "Pat", "Pate 2"] {
+      expect ok("add a '{name}' 1").contains("{name}: added")
+    }
   })
 }
