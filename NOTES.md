@@ -24,9 +24,11 @@
 7. Damage to a copy's files is reported. It's never shown as a menu or shipped to another copy.
 
 ## Other rules that a user would notice
-- Dish names and allergens are free text, and are matched without regard to case. Each keeps the
-  spelling that it was added with, an allergen in lower case. Neither can be blank or have control
-  characters.
+- Dish names and allergens are free text, and are matched without regard to case, to the kind or
+  number of spaces between words, or to invisible characters. Accents and punctuation count. Each
+  keeps the spelling that it was added with, an allergen in lower case. Neither can be added if it's
+  blank or invisible, or has control characters.
+- If an older build let two matching dishes onto a menu, each is reached by its exact spelling.
 - A price has at most two decimal places, isn't negative, and has no currency.
 - `add` refuses a dish that's already listed, unless it's exactly the same, so it can't replace
   warnings. A dish that's removed and added again has only the warnings that it's given then.

@@ -1,6 +1,6 @@
 // Dishes, the edits that a manager makes to them, and the changes that those edits become.
 import json { Json }
-import unicode
+import ./names
 
 pub type Amount = Decimal(2)
 pub type Price = Amount where it >= 0, "can't be negative"
@@ -33,36 +33,34 @@ pub fn warns_of(dish: Dish?, allergen: Str) -> Bool {
   dish is some(listed) and listed.allergens.has(allergen)
 }
 
-fn has_name(names: [Text], name: Str) -> Bool {
-  key = unicode.name_key(name)
-  names.any(other => unicode.name_key(other) == key)
+fn has_name(listed: [Text], name: Str) -> Bool {
+  key = names.key(name)
+  listed.any(other => names.key(other) == key)
 }
 
 // Like `warns_of`, however the dish spells the allergen. "Eiweiß" and "EIWEISS" are one warning.
 pub fn mentions(dish: Dish?, allergen: Str) -> Bool {
   claim result
-    == (dish is some(listed) and any warning in listed.allergens {
-      unicode.name_key(warning) == unicode.name_key(allergen)
-    })
+    == (dish is some(listed)
+      and any warning in listed.allergens { names.key(warning) == names.key(allergen) })
 
   dish is some(listed) and has_name(listed.allergens, allergen)
 }
 
 fn Dish.is_same_as(self, other: Dish) -> Bool {
   @price == other.price
-    and @allergens.map(name => unicode.name_key(name))
-      == other.allergens.map(name => unicode.name_key(name))
+    and @allergens.map(name => names.key(name)) == other.allergens.map(name => names.key(name))
 }
 
 fn with_warnings(take dish: Dish, allergens: [Text]) -> Dish {
   claim every allergen in (old dish).allergens { result.allergens.has(allergen) }
   claim every allergen in allergens {
-    any warning in result.allergens { unicode.name_key(warning) == unicode.name_key(allergen) }
+    any warning in result.allergens { names.key(warning) == names.key(allergen) }
   }
 
   for at, allergen in allergens {
     invariant every done in allergens[..at] {
-      any warning in dish.allergens { unicode.name_key(warning) == unicode.name_key(done) }
+      any warning in dish.allergens { names.key(warning) == names.key(done) }
     }
 
     if not has_name(dish.allergens, allergen) { dish.allergens.push(allergen) }
@@ -76,15 +74,14 @@ pub fn edited(dish: Dish?, request: Edit) -> Dish? {
   // A warning goes only if the manager names it, or removes the dish.
   claim every allergen: Text {
     if succeeds and warns_of(dish, allergen) and not warns_of(result, allergen) {
-      request is :remove
-        or request is :unwarn(named) and unicode.name_key(named) == unicode.name_key(allergen)
+      request is :remove or request is :unwarn(named) and names.key(named) == names.key(allergen)
     }
   }
 
   // Every warning that the manager gives is on the dish, and a listed dish never refuses one.
   claim if succeeds and request is :add(_, allergens) | :warn(allergens) {
     result is some(made) and every allergen in allergens {
-      any warning in made.allergens { unicode.name_key(warning) == unicode.name_key(allergen) }
+      any warning in made.allergens { names.key(warning) == names.key(allergen) }
     }
   }
 
@@ -104,8 +101,8 @@ pub fn edited(dish: Dish?, request: Edit) -> Dish? {
     (:warn(allergens), some(listed)) => with_warnings(listed, allergens)
     (:unwarn(allergen), some(listed)) => {
       if not has_name(listed.allergens, allergen) { fail Refusal.no_such_warning }
-      key = unicode.name_key(allergen)
-      Dish { ..listed, allergens: listed.allergens.filter(other => unicode.name_key(other) != key) }
+      key = names.key(allergen)
+      Dish { ..listed, allergens: listed.allergens.filter(other => names.key(other) != key) }
     }
     (:remove, some(_)) => none
   }
@@ -125,16 +122,20 @@ pub fn Menu.dish(self, name: Str) -> Dish? { @dishes.get(name) }
 // Returns the name as the menu spells it, so that "satay" can't become a second Satay that lacks
 // the first one's warnings.
 pub fn Menu.spelling_of(self, name: Str) -> Text {
-  claim unicode.name_key(result) == unicode.name_key(name)
-  claim if any listed, _ in @dishes { unicode.name_key(listed) == unicode.name_key(name) } {
+  claim names.key(result) == names.key(name)
+  claim if any listed, _ in @dishes { names.key(listed) == names.key(name) } {
     @dishes.has(result)
   } else {
     result == name
   }
 
-  key = unicode.name_key(name)
+  // An older copy may list two dishes with one key, and each has to stay within reach.
+  claim if @dishes.has(name) { result == name }
+
+  if @dishes.has(name) { return name }
+  key = names.key(name)
   for listed, _ in @dishes {
-    if unicode.name_key(listed) == key { return listed }
+    if names.key(listed) == key { return listed }
   }
 
   name

@@ -38,3 +38,10 @@ test "a change applies once, and is undone once" (request: Edit, is_listed: Bool
   expect menu.undo(change) and menu == original
   expect not menu.undo(change)
 }
+
+test "two dishes with one key, which an older copy may list, can each be edited" {
+  twin = Dish { price: 9, allergens: [] }
+  menu = Menu { dishes: Map.of_pairs([("Satay", satay()), ("Satay\u{200b}", twin)]) }
+  (name, dish) = each(("Satay", satay()), ("Satay\u{200b}", twin))
+  expect menu.change_for(name, :remove) == Change { name, before: dish, after: none }
+}

@@ -3,6 +3,7 @@ import time
 import unicode
 import ./history { Entry, Fork, Position }
 import ./menu { Change, Dish }
+import ./names
 import ./state { MissingWarning, State, Stranded }
 
 fn listed(allergens: [Text]) -> Text { allergens.join(", ") }
@@ -79,7 +80,7 @@ pub fn menu_text(state: State) -> Text {
   claim every warning in state.missing_warnings() { result.contains(warning_line(warning)) }
 
   var rows = state.menu.dishes.map((name, dish) => dish_row(name, dish))
-  rows.sort_by(row => unicode.name_key(row[0]))
+  rows.sort_by(row => names.key(row[0]))
   "{state.role.name} at {position_text(state.position)}\n"
     + unicode.format_table(rows, [:left, :right])
     + alerts(state)

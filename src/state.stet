@@ -1,10 +1,10 @@
 // All that one copy knows, and the only ways in which that can change. Nothing here uses a file.
 import json { Json }
-import unicode
 import ./history {
   Entry, Fork, Position, Stamp, adds_warning, drops_warning, gives, gives_menu, lead, replayed,
 }
 import ./menu { Dish, Edit, Menu, mentions, warns_of }
+import ./names
 
 pub type Role = primary | replica
 
@@ -103,7 +103,7 @@ pub fn State.edit_dish(edit self, name: Str, request: Edit, stamp: Stamp) -> Ent
     if succeeds and (old self).warns(other, allergen) and not @warns(other, allergen) {
       other == (old self).menu.spelling_of(name)
         and (request is :remove
-          or request is :unwarn(named) and unicode.name_key(named) == unicode.name_key(allergen))
+          or request is :unwarn(named) and names.key(named) == names.key(allergen))
     }
   }
 
@@ -116,7 +116,9 @@ pub fn State.edit_dish(edit self, name: Str, request: Edit, stamp: Stamp) -> Ent
   }
 
   claim if succeeds and request is :add(_, allergens) | :warn(allergens) {
-    every allergen in allergens { mentions(@menu.dish(listed), allergen) }
+    @menu.dish(listed) is some(dish) and every allergen in allergens {
+      any warning in dish.allergens { names.key(warning) == names.key(allergen) }
+    }
   }
 
   if @role is not :primary { fail NotPrimary {} }
@@ -389,6 +391,8 @@ pub fn State.missing_warnings(self) -> List<MissingWarning> {
 
     :changed(change) = stranded.entry.event else continue
     added = change.added_warnings()
+    if added.is_empty() { continue }
+    dish = @menu.dish(@menu.spelling_of(change.name))
     spec earlier = missing
     for next, allergen in added {
       invariant every warning in earlier { missing.has(warning) }
@@ -400,7 +404,7 @@ pub fn State.missing_warnings(self) -> List<MissingWarning> {
         })
       }
 
-      if mentions(@menu.dish(@menu.spelling_of(change.name)), allergen) { continue }
+      if mentions(dish, allergen) { continue }
       missing.push(MissingWarning { number: stranded.number, dish: change.name, allergen })
     }
   }
