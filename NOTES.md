@@ -4,10 +4,27 @@
 - **Which copy wins when two were promoted without knowing of each other?** The spec doesn't say.
   Each promotion starts a term, one above the last that the copy knew of, and the higher term wins.
   Between two histories in the same term, `ship` refuses, and the manager picks with
-  `promote --over`.
+  `promote --over`. But a terminal that missed two promotions gets a *lower* term than the primary
+  that it replaces. If that one returns, it refuses to follow, and shipping from it has the new
+  primary's changes set aside, unless the manager first uses `--over`. The alternative is to rank
+  promotions by the clock, which a terminal may have wrong.
 - **Should a set-aside warning go back on the menu by itself?** The spec only says that the manager
   reads it, so it doesn't. The copy that set it aside shows it under its menu until it's entered
-  again or dismissed. Copies that never received the warning know nothing of it.
+  again or dismissed. Copies that never received the warning know nothing of it, and a `ship`
+  that's repeated after a kill doesn't list it again. The alternative is to ship stranded changes.
+- **Should `promote` check the whole log first?** It reads only the last entry, so it accepts a copy
+  with older damage. That copy's menu is right, and it can ship to terminals that are past the damage,
+  but never to a new one. Checking would refuse what may be the only copy left.
+- **Should entries past the checkpoint be kept?** They're taken for a commit that never finished, and
+  the next commit cuts them off. So if someone puts back an old `checkpoint` without its `log`, later
+  warnings go with no message, and `check` passes. Likewise, editing a copy made with hard links
+  (`cp -al`) cuts the original's log, which is then reported as damaged. The alternative is to set
+  such entries aside, which would also list commands that were killed.
+- **Should `ship` turn a hand-made copy of the primary into a replica?** After `cp -r office till`,
+  both are primaries and take edits. `ship office till` changes that only once it has an entry to
+  send. The alternative is to give each folder an identity.
+- **Should a comma separate allergens?** It doesn't, so `"egg, milk"` is one warning, though it's
+  shown just like two, and `unwarn` needs all of it.
 
 ## Rules that must always hold
 1. Whenever a copy is killed, it reopens with the menu that its log gives at its recorded position,
@@ -20,8 +37,8 @@
 5. An allergen warning never silently vanishes. It leaves a menu only if someone took it off, removed
    its dish, or the change that added it was set aside.
 6. Only a primary takes edits, and a primary that was replaced can't overwrite a copy that has heard
-   of its successor.
-7. Damage to a copy's files is reported. It's never shown as a menu or shipped to another copy.
+   of a later term.
+7. Damage is reported by any command that reads it. It's never shown as a menu or shipped to another copy.
 
 ## Other rules that a user would notice
 - Dish names and allergens are free text, and are matched without regard to case, to the kind or

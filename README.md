@@ -36,7 +36,8 @@ The manager reads what was set aside, enters it again on the new primary, and di
 
 The other commands are `price`, `unwarn`, `remove`, `log` and `check` (see `menulog --help`). Each
 promotion starts a new *term*, and only a later term can have a copy undo anything. If two copies
-were promoted to the same term, choose one with `menulog promote WINNER --over LOSER`.
+were promoted without knowing of each other, their terms may tie, or the one that you promoted last
+may have the lower. Choose with `menulog promote WINNER --over LOSER`, and ship from the winner.
 
 It exits with 1 if it refuses a command, 2 for a bad command line, and 3 for damage or a failed read
 or write. After a kill or a 3, the command was done entirely or not at all, and is safe to repeat.
@@ -46,8 +47,12 @@ or write. After a kill or a 3, the command was done entirely or not at all, and 
 A copy has two, and both are lines of JSON with checksums. `log` has the entries, each with a random
 id and a link to the one before it. `checkpoint` has the menu, its position and the stranded changes,
 and replacing it is what commits a command. An undone entry leaves the history but stays in `log`.
-To replace a damaged copy, ship a healthy one to a new folder. Keep the old folder until you've read
-any stranded changes in its `checkpoint`.
+
+To replace a damaged copy, ship a healthy one to a new folder. Nothing is set aside for you then, so
+keep the old folder until you've read any stranded changes in its `checkpoint`, and any changes at
+the end of its `log` that the healthy copy lacks. Don't put back an old `checkpoint` by itself, which
+drops the later changes without a word, and make terminals with `ship`, not by copying or linking
+files. Run `check` on a copy before you promote it.
 
 An edit rewrites the checkpoint, and a shipment reads only the entries in which two copies differ.
 With 1,000 dishes and 200,000 entries, an edit or a small shipment took about 3 ms, and a new replica
@@ -57,8 +62,9 @@ With 1,000 dishes and 200,000 entries, an edit or a small shipment took about 3 
 
 Of a copy's state in memory:
 - An entry is applied if and only if it's the very next one of that copy's history and fits its menu.
-- A replica refuses edits. A primary takes any warning for a dish that it lists, in any spelling. An
-  edit takes off a warning only if it names that warning and its dish, or removes the dish.
+- A replica refuses edits. A primary takes any warning for a dish that it lists, under any name that
+  matches. An edit takes off a warning only if it names that warning and its dish, or removes the
+  dish.
 - The search for where two histories parted returns a position that both logs lead on from, with no
   entry in common after it.
 - If both copies' menus match their logs, one that's only behind, or that meets a later term of the
@@ -99,6 +105,7 @@ random 63-bit id to be the same entry, with the same history before it.
   kill, a power cut and a failing disk at its file operations, and a script sends real kills. Both
   include undoing several changes on a copy that already has stranded ones.
 - That commands which run at the same time act as if they took turns.
+- Which names match, and that an allergen is shown in the letters that were typed.
 - That a command line becomes the right edit, that a command which is allowed gets as far as its
   commit, and the wording and printing of its output. Random edits, shipments and failovers among
   three copies are compared with a plain model, with several allergens at once and in either case.
