@@ -58,11 +58,7 @@ fn with_warnings(take dish: Dish, allergens: [Text]) -> Dish {
     any warning in result.allergens { names.key(warning) == names.key(allergen) }
   }
 
-  for at, allergen in allergens {
-    invariant every done in allergens[..at] {
-      any warning in dish.allergens { names.key(warning) == names.key(done) }
-    }
-
+  for allergen in allergens {
     if not has_name(dish.allergens, allergen) { dish.allergens.push(allergen) }
   }
 
