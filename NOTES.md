@@ -38,7 +38,8 @@
    its dish, or the change that added it was set aside.
 6. Only a primary takes edits, and a primary that was replaced can't overwrite a copy that has heard
    of a later term.
-7. Damage is reported by any command that reads it. It's never shown as a menu or shipped to another copy.
+7. Damage is reported by any command that reads it. It's never shown as a menu or shipped to another
+   copy.
 
 ## Other rules that a user would notice
 - Dish names and allergens are free text, and are matched without regard to case, to the kind or
