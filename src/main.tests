@@ -1,7 +1,7 @@
 // These tests run the real main on a simulated machine.
 import server/scenarios { CommandResult, read_file, read_file_bytes, run_command, write_file }
 import ./seal
-import ./scene { copy_folder, expect_refusal, ok, untimed }
+import ./scene { copy_folder, expect_refusal, files_of, ok, untimed }
 
 with scenarios
 
@@ -298,10 +298,6 @@ test "damage to any byte is reported, and is never shown or shipped" (
     is_before_last_line = is_in_log and new_byte is not none and at < last_line_at
     expect run_command("menu a").stdout == if is_before_last_line { true_menu } else { "" }
   })
-}
-
-fn files_of(folder: Str) -> List<List<u8>?> {
-  [read_file_bytes("{folder}/checkpoint"), read_file_bytes("{folder}/log")]
 }
 
 test "a return stops, and changes nothing, at a damaged entry that it has to undo or apply" {

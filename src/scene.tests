@@ -23,3 +23,7 @@ pub fn copy_folder(from: Str, to: Str) {
     write_file("{to}/{name}", read_file_bytes("{from}/{name}") else panic("a copy has both files"))
   }
 }
+
+pub fn files_of(folder: Str) -> List<List<u8>?> {
+  [read_file_bytes("{folder}/checkpoint"), read_file_bytes("{folder}/log")]
+}
