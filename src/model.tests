@@ -26,7 +26,9 @@ type Step =
   | dismiss_newest(Folder)
 
 // Each record has the serial number of the step that made it, which is also the price that it sets.
-data Record { serial: Int, term: Int, act: Act? }
+// One with no act is a promotion, and `over` has the whole history of the copy that it was made
+// over.
+data Record { serial: Int, term: Int, act: Act?, over: List<Int> = [] }
 data Served { name: Text, price: Int, allergens: List<Allergen> = [] }
 
 // The dish is as it was spelled then, and `warnings` are those that it didn't have before.
@@ -40,6 +42,18 @@ data Site {
 }
 
 fn Site.term(self) -> Int { @history[@history.size - 1].term }
+
+fn Site.promotions(self) -> List<Record> { @history.filter(record => record.act is none) }
+
+fn Site.is_rival_of(self, other: Site) -> Bool {
+  @promotions().any(record => not other.history.has(record))
+    and other.promotions().any(record => not @history.has(record))
+}
+
+fn Site.was_chosen_over(self, other: Site) -> Bool {
+  latest = other.promotions().last()?.serial else panic("a history begins with a promotion")
+  @promotions().any(record => record.over.has(latest))
+}
 
 fn Case.typed(self, word: Str) -> Text {
   if self is :upper { word.upper_ascii() } else { word }
@@ -114,7 +128,8 @@ fn Site.act(edit self, act: Act, serial: Int) -> Bool {
 fn Site.receive(edit self, source: Site) -> Bool {
   if source.history == @history { return true }
   is_only_behind = @history.all(record => source.history.has(record))
-  if not is_only_behind and source.term() <= @term() { return false }
+  wins = if @is_rival_of(source) { source.was_chosen_over(self) } else { source.term() > @term() }
+  if not is_only_behind and not wins { return false }
 
   for index, record in copy @history {
     act = record.act else continue
@@ -127,9 +142,13 @@ fn Site.receive(edit self, source: Site) -> Bool {
   true
 }
 
-fn Site.promote(edit self, rival_term: Int, serial: Int) {
-  if @is_primary and @term() > rival_term { return }
-  @history.push(Record { serial, term: max(@term(), rival_term) + 1, act: none })
+fn Site.promote(edit self, loser: Site?, serial: Int) {
+  rival_term = loser?.term() else 0
+  is_new_choice = loser is some(other) and @is_rival_of(other) and not @was_chosen_over(other)
+  if @is_primary and @term() > rival_term and not is_new_choice { return }
+
+  over = loser.map(other => other.history.map(record => record.serial)) else []
+  @history.push(Record { serial, term: max(@term(), rival_term) + 1, act: none, over })
   @is_primary = true
 }
 
@@ -189,8 +208,8 @@ fn take_step(edit sites: List<Site>, step: Step, serial: Int) -> (Text, Bool, Fo
       ("ship {from.name} {to.name}", sites[Int(to)].receive(source), to)
     }
     :promote(folder, over) => {
-      rival_term = over.map(other => sites[Int(other)].term()) else 0
-      sites[Int(folder)].promote(rival_term, serial)
+      loser = over.map(other => sites[Int(other)])
+      sites[Int(folder)].promote(loser, serial)
       option = over.map(other => " --over {other.name}") else ""
       ("promote {folder.name}{option}", true, folder)
     }
