@@ -1,13 +1,6 @@
 # Notes
 
 ## Open questions about the spec
-- **Which copy wins when two were promoted without knowing of each other?** The spec doesn't say.
-  Each promotion starts a term, one above the last that the copy knew of, and the higher term wins.
-  Between two histories in the same term, `ship` refuses, and the manager picks with
-  `promote --over`. But a terminal that missed two promotions gets a *lower* term than the primary
-  that it replaces. If that one returns, it refuses to follow, and shipping from it has the new
-  primary's changes set aside, unless the manager first uses `--over`. The alternative is to rank
-  promotions by the clock, which a terminal may have wrong.
 - **Should a set-aside warning go back on the menu by itself?** The spec only says that the manager
   reads it, so it doesn't. The copy that set it aside shows it under its menu until it's entered
   again or dismissed. Copies that never received the warning know nothing of it, and a `ship`
@@ -37,9 +30,11 @@
 5. An allergen warning never silently vanishes. It leaves a menu only if someone took it off, removed
    its dish, or the change that added it was set aside.
 6. Only a primary takes edits, and a primary that was replaced can't overwrite a copy that has heard
-   of a later term.
+   of its successor, unless the manager chose it over that successor.
 7. Damage is reported by any command that reads it. It's never shown as a menu or shipped to another
    copy.
+8. Once the manager has chosen between two healthy rivals, shipping from the winner to the loser
+   works, and sets aside every change that it undoes.
 
 ## Other rules that a user would notice
 - Dish names and allergens are free text, and are matched without regard to case, to the kind or
@@ -57,7 +52,11 @@
 - A copy that receives entries becomes a replica. A terminal that got further than the new primary
   sets its extra changes aside, just as the old primary does.
 - `ship` refuses a source that's behind its target, or that came from a different `init`.
-- Promoting a primary does nothing, unless `--over` names a copy whose term is at least as high.
+- Between copies that aren't rivals, the later term wins. If they differ within one term, as after
+  a restored backup, `ship` asks for a choice.
+- A new term is one above the copy's own, or with `--over`, one above both copies'.
+- Promoting a primary does nothing, unless `--over` names a copy whose term is at least as high, or
+  a rival that it hasn't been chosen over yet.
 - A promotion takes a position in the log. If it's undone it isn't set aside, as it changed no dish.
 - Stranded changes belong to the copy that undid them, and aren't shipped. Their numbers are never
   reused. One stays listed even if a later failover brings that change back.

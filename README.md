@@ -35,9 +35,13 @@ The manager reads what was set aside, enters it again on the new primary, and di
     menulog dismiss office 1
 
 The other commands are `price`, `unwarn`, `remove`, `log` and `check` (see `menulog --help`). Each
-promotion starts a new *term*, and only a later term can have a copy undo anything. If two copies
-were promoted without knowing of each other, their terms may tie, or the one that you promoted last
-may have the lower. Choose with `menulog promote WINNER --over LOSER`, and ship from the winner.
+promotion starts a new *term*, and only a later term can have a copy undo anything.
+
+Two copies are *rivals* if each has a promotion that the other lacks. Whatever their terms, `ship`
+refuses until you choose with `menulog promote WINNER --over LOSER`, and ship from the winner. One
+choice serves the winner's terminals and successors, against the loser and its terminals, but not
+against a later promotion on the losing side. Older builds neither record a choice nor pass one on,
+so if one of them made or shipped yours, make it again for a loser that hasn't followed yet.
 
 It exits with 1 if it refuses a command, 2 for a bad command line, and 3 for damage or a failed read
 or write. After a kill or a 3, the command was done entirely or not at all, and is safe to repeat.
@@ -45,8 +49,9 @@ or write. After a kill or a 3, the command was done entirely or not at all, and 
 ## The files
 
 A copy has two, and both are lines of JSON with checksums. `log` has the entries, each with a random
-id and a link to the one before it. `checkpoint` has the menu, its position and the stranded changes,
-and replacing it is what commits a command. An undone entry leaves the history but stays in `log`.
+id and a link to the one before it. A promotion also names any that it was chosen over. `checkpoint`
+has the menu, its position and the stranded changes, and replacing it is what commits a command. An
+undone entry leaves the history but stays in `log`.
 
 To replace a damaged copy, ship a healthy one to a new folder. Nothing is set aside for you then, so
 keep the old folder until you've read any stranded changes in its `checkpoint`, and any changes at
@@ -68,8 +73,9 @@ Of a copy's state in memory:
 - The search for where two histories parted returns a position that both logs lead on from, with no
   entry in common after it.
 - If both copies' menus match their logs, one that's only behind, or that meets a later term of the
-  same menu, does follow, and then has the other's dishes. Each of the four objections (unrelated,
-  earlier term, behind, rival) is given in just its own case, and changes nothing.
+  same menu, does follow, unless that's a rival which wasn't chosen over it. It then has the other's
+  dishes. Each of the five objections (unrelated, earlier term, behind, same term, undecided rivals)
+  is given in just its own case, and changes nothing.
 - The changes that are undone are set aside, each once and in order, and nothing else is. No two
   share a number, and no number is reused. `dismiss` drops just those that it names.
 - A warning that goes while following was either taken off by an entry that arrived, or added by a
@@ -83,7 +89,8 @@ Of what any command saves, including one that's added later:
   history gave, it's the one that the new history gives.
 - Entries leave a history only for a later term, and the same commit sets their changes aside. Only
   `dismiss` saves a stranded list that has lost a change, and it changes nothing else.
-- A commit syncs the log before it saves the checkpoint for its new entries.
+- Promotions leave a history only if an entry that arrives records a choice over the latest of them.
+ before it saves the checkpoint for its new entries.
 
 The proofs stop at the files: they cover the state and entries that a commit is given, and not the
 bytes that it writes or that are read back. They also take two entries with the same number, term and
@@ -104,6 +111,8 @@ random 63-bit id to be the same entry, with the same history before it.
 - That each kind of write is all or nothing, and lasts once it reports success. A simulation tries a
   kill, a power cut and a failing disk at its file operations, and a script sends real kills. Both
   include undoing several changes on a copy that already has stranded ones.
+- That `promote --over` records a choice over just the loser's promotions, in a term above the
+  loser's, and so that the winner can then ship. Random failovers among five copies try that.
 - That commands which run at the same time act as if they took turns.
 - Which names match, and that an allergen is shown in the letters that were typed.
 - That a command line becomes the right edit, that a command which is allowed gets as far as its

@@ -9,6 +9,8 @@ import ./store
 // The command was understood, but it would break a rule, so nothing was changed.
 pub data Refused { reason: Text }
 
+const how_to_choose = "Choose one with `promote WINNER --over LOSER`, and ship from the winner"
+
 fn new_stamp() -> Stamp {
   Stamp { id: Random.below(Int.max_value()), time: Clock.now() }
 }
@@ -68,8 +70,8 @@ pub fn ship(from: Path, to: Path) -> Text {
     reason = match objection {
       :unrelated => "{from} and {to} are different menus, with no history in common"
       :superseded => "{from} is in an earlier term than {to}. Ship the current primary to {from}"
-      :rival => "{from} and {to} have different histories in the same term. Choose one with "
-        + "`promote WINNER --over LOSER`, and ship from the winner"
+      :tied => "{from} and {to} have different histories in the same term. {how_to_choose}"
+      :undecided => "{from} and {to} each have a promotion that the other lacks. {how_to_choose}"
       :behind => "{from} is behind {to}, so it has nothing to ship there"
     }
 
@@ -81,15 +83,20 @@ pub fn ship(from: Path, to: Path) -> Text {
   text
 }
 
-pub fn promote(folder: Path, rival: Path?) -> Text {
+pub fn promote(folder: Path, over: Path?) -> Text {
   writer = store.open_to_write(folder)
   var state = copy writer.snapshot.state()
-  rival_term = if rival is some(other) { store.open(other).state().position.term } else { 0 }
-  if state.role is :primary and state.position.term > rival_term {
+  loser = if over is some(other) {
+    fork.read_loser(writer.snapshot, store.open(other))
+  } else {
+    fork.Loser {}
+  }
+
+  if state.role is :primary and state.position.term > loser.term and not loser.needs_choice {
     return "{folder} is already a primary, at {report.position_text(state.position)}\n"
   }
 
-  entry = state.promote(new_stamp(), rival_term)
+  entry = state.promote(new_stamp(), loser.term, loser.promotions)
   writer.commit(state, [entry])
   report.committed(entry)
 }

@@ -89,6 +89,14 @@ test "whatever fails, a promotion is all or nothing" {
   check_write("promote c", "c")
 }
 
+test "whatever fails, choosing between rivals is all or nothing" {
+  set_time_limit(120s)
+  with_failover(() => {
+    for command in ["promote a", "promote c"] { _ = ok(command) }
+    check_in_scene("promote c --over a", "c")
+  })
+}
+
 test "whatever fails, a dismissal is all or nothing" {
   set_time_limit(120s)
   check_write("dismiss c 1", "c")
@@ -176,6 +184,17 @@ test "a command that meets a second return acts as if it ran before or after it"
   (first, second) = each(("ship a c", other), (other, "ship a c"))
   reads: List<Text> = ["menu b", "menu c", "check c"]
   with_second_failover(() => check_concurrent(first, second, reads: reads))
+}
+
+test "a command that meets a choice between rivals acts as if it ran before or after it" {
+  set_time_limit(120s)
+  choice = "promote c --over a"
+  other = each(choice, "ship c a", "ship a c", "warn a Satay egg")
+  (first, second) = each((choice, other), (other, choice))
+  with_failover(() => {
+    for command in ["promote a", "promote c"] { _ = ok(command) }
+    check_concurrent(first, second, reads: ["menu a", "menu c"])
+  })
 }
 
 test "managers and shippers who all work at once lose no warning" {

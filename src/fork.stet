@@ -1,5 +1,5 @@
-// Finds where two copies' histories part.
-import ./history { Entry, Fork, Position, lead }
+// Finds where two copies' histories part, and what it takes to choose between them.
+import ./history { Entry, Fork, Position, lead, needs_choice }
 import ./store { Snapshot }
 
 // Walks both logs back until they meet, so it reads only the entries in which they differ.
@@ -33,6 +33,27 @@ pub fn find(our_copy: Snapshot, their_copy: Snapshot) -> Fork {
   ours.reverse()
   theirs.reverse()
   Fork { shared: our_log.position, ours, theirs }
+}
+
+// What a promotion needs to know of the copy that it's made over. The defaults are for no copy.
+pub data Loser {
+  term: Size = 0,
+  promotions: List<Position> = [],
+  needs_choice: Bool = false,  // A later term alone wouldn't let the winner ship to it.
+}
+
+pub fn read_loser(our_copy: Snapshot, their_copy: Snapshot) -> Loser {
+  parting = find(our_copy, their_copy)
+  Loser {
+    term: their_copy.state().position.term,
+    promotions: promotions_in(parting.theirs),
+    needs_choice: parting.shared != history.beginning
+      and needs_choice(parting.ours, parting.theirs),
+  }
+}
+
+fn promotions_in(entries: [Entry]) -> List<Position> {
+  entries.filter(entry => entry.event is :promoted).map(entry => entry.position)
 }
 
 // Like `lead`, for entries that are newest first.

@@ -11,7 +11,16 @@ pub const beginning = Position { number: 0, term: 0, id: 0 }
 
 pub type Event = promoted | changed(Change)
 
-pub data Entry { position: Position, follows: Position, time: Moment, event: Event }
+pub data Entry {
+  position: Position,
+  follows: Position,
+  time: Moment,
+  event: Event,
+
+  // A promotion that the manager made over another copy names that copy's promotions, and may leave
+  // out those that both had. Older builds skip a field, but would take a new Event for damage.
+  over: List<Position> = [],
+}
 
 // The last position that two histories share, and the entries that each has after it, oldest first.
 pub data Fork { shared: Position, ours: List<Entry>, theirs: List<Entry> }
@@ -20,7 +29,7 @@ pub data Fork { shared: Position, ours: List<Entry>, theirs: List<Entry> }
 pub data Stamp { id: Int, time: Moment }
 
 pub Position is Json
-pub Entry is Json
+pub Entry is Json { omits_defaults = true }
 
 // Makes the entry that comes right after this position.
 pub fn Position.next_entry(self, term: Size, stamp: Stamp, take event: Event) -> Entry {
@@ -34,7 +43,39 @@ pub fn Entry.comes_right_after(self, position: Position) -> Bool {
     and @position.term >= position.term
 }
 
+// Whether the manager has yet to choose between two sides of a fork, given the one that's in the
+// later term first. That one has a promotion of its own, so they're rivals if the other has one
+// too. A choice comes after the promotions that it names, so one in the shared part never counts.
+pub fn needs_choice(later: [Entry], earlier: [Entry]) -> Bool {
+  claim if result {
+    any entry in earlier { entry.event is :promoted }
+  }
+
+  claim every at in 0..earlier.size {
+    if is_latest_promotion(earlier, at) {
+      result == every entry in later { not entry.over.has(earlier[at].position) }
+    }
+  }
+
+  latest = earlier.last_where(entry => entry.event is :promoted) else return false
+  not later.any(entry => entry.over.has(latest.position))
+}
+
 // The rest of this file defines the terms that claims use.
+
+spec fn is_latest_promotion(entries: [Entry], at: Int) -> Bool {
+  entries[at].event is :promoted
+    and every later in at + 1..entries.size { entries[later].event is not :promoted }
+}
+
+// If a promotion is undone, one of the entries that are added was made over the latest such one.
+pub spec fn has_consent(undone: [Entry], added: [Entry]) -> Bool {
+  every at in 0..undone.size {
+    if is_latest_promotion(undone, at) {
+      any entry in added { entry.over.has(undone[at].position) }
+    }
+  }
+}
 
 // Whether the entries lead from one position to another, one number at a time, and never back to an
 // earlier term.

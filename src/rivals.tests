@@ -1,8 +1,8 @@
 // Copies that were promoted without knowing of each other, and the manager's choice between them.
 import random
-import server/scenarios { run_command }
+import server/scenarios { run_command, write_file }
 import ./main
-import ./scene { files_of, ok, untimed }
+import ./scene { expect_refusal, files_of, ok, untimed }
 
 with scenarios
 
@@ -43,6 +43,72 @@ test "the manager can choose the rival whose term is already higher" {
       "#1 position 4, term 2: Satay: warning added: peanut",
       "shipped 4 entries: patio is a replica at position 6, term 4",
     ]
+  })
+}
+
+test "one choice serves the winner's terminals and successors, against the loser and its terminals" {
+  (winner, loser) = each(("bar", "patio"), ("patio", "bar"))
+  (from, to) = (each(winner, "terminal", "successor"), each(loser, "losing_terminal"))
+  with_rivals(() => {
+    run_all(["ship {loser} losing_terminal", "promote {winner} --over {loser}"])
+    run_all(["ship {winner} terminal", "ship {winner} successor", "promote successor"])
+    _ = ok("warn {loser} Satay egg")
+
+    reason = "{to} is in an earlier term than {from}. Ship the current primary to {to}"
+    expect_refusal("ship {to} {from}", reason)
+    _ = ok("ship {from} {to}")
+    expect ok("log {to}") == ok("log {from}")
+  })
+}
+
+test "a choice serves against a terminal that missed the loser's last promotion" {
+  with_rivals(() => run_all(["promote patio --over bar", "ship patio till"]))
+}
+
+test "a choice doesn't serve against a promotion that the losing copy didn't hold" {
+  with_rivals(() => {
+    // Either way, bar has a promotion that's later than the one which patio was chosen over.
+    if each(true, false) {
+      run_all(["promote patio --over till"])
+    } else {
+      run_all(["promote patio --over bar", "ship bar till", "promote till", "ship till bar"])
+    }
+
+    run_all(["ship patio office", "promote office"])
+    expect_choice_needed("office", "bar")
+    expect_choice_needed("bar", "office")
+  })
+}
+
+test "the manager can choose again, the other way" {
+  with_rivals(() => {
+    run_all(["promote bar --over patio", "promote patio --over bar"])
+    reason = "bar is in an earlier term than patio. Ship the current primary to bar"
+    expect_refusal("ship bar patio", reason)
+    _ = ok("ship patio bar")
+    expect untimed(ok("stranded bar")) == ["#1 position 5, term 3: Satay: price 8.50 -> 9.00"]
+  })
+}
+
+test "a primary in a later term isn't promoted over a copy that's no rival" {
+  with_rivals(() => {
+    _ = ok("init unrelated")
+    other = each("office", "till", "unrelated")
+    expect ok("promote bar --over {other}") == "bar is already a primary, at position 5, term 3\n"
+  })
+}
+
+// A build that didn't record choices wrote these, by `promote b` and `promote c --over b`.
+const older_files = embed "older_rivals/"
+
+test "a choice that an older build made has to be made again" {
+  scenarios.run(main.main, autostart: false, () => {
+    for (path, contents) in older_files { write_file(path, contents) }
+    expect_choice_needed("c", "b")
+    expect_choice_needed("b", "c")
+    expect ok("promote c --over b") == "position 3, term 4: became the primary\n"
+    _ = ok("ship c b")
+    expect ok("check b") == "the menu matches the log at position 3, term 4\n"
   })
 }
 

@@ -1,7 +1,8 @@
 // All that one copy knows, and the only ways in which that can change. Nothing here uses a file.
 import json { Json }
 import ./history {
-  Entry, Fork, Position, Stamp, adds_warning, drops_warning, gives, gives_menu, lead, replayed,
+  Entry, Fork, Position, Stamp, adds_warning, drops_warning, gives, gives_menu, has_consent, lead,
+  needs_choice, replayed,
 }
 import ./menu { Dish, Edit, Menu, mentions, warns_of }
 import ./names
@@ -47,9 +48,10 @@ pub data MissingWarning { number: Size, dish: Text, allergen: Text }
 // Why a copy won't follow another.
 pub type Objection =
   | unrelated   // They began as different menus.
-  | superseded  // The other is in an earlier term.
+  | superseded  // The other is in an earlier term, and if it's a rival, this copy was chosen.
   | behind      // The other has only a part of this copy's history.
-  | rival       // Each has entries that the other lacks, and neither outranks the other.
+  | tied        // They're in the same term, and each has entries that the other lacks.
+  | undecided   // They're rivals in different terms, and the manager has yet to choose.
 
 // An entry doesn't fit the position or the menu that it meets, which only damage can cause.
 pub data Misfit { number: Size }
@@ -129,12 +131,19 @@ pub fn State.edit_dish(edit self, name: Str, request: Edit, stamp: Stamp) -> Ent
 }
 
 // Makes this copy the primary of a new term, and returns the entry that records it. The term is
-// above both its own and `rival_term`.
-pub fn State.promote(edit self, stamp: Stamp, rival_term: Size = 0) -> Entry {
+// above both its own and `rival_term`, and `over` has the promotions that it's chosen over.
+pub fn State.promote(
+  edit self,
+  stamp: Stamp,
+  rival_term: Size = 0,
+  over: [Position] = [],
+) -> Entry {
   claim succeeds and @role is :primary and @position.term > max(old @position.term, rival_term)
   claim every name: Text { @menu.dish(name) == (old self).menu.dish(name) }
+  claim succeeds and result.over == over
 
-  entry = @position.next_entry(max(@position.term, rival_term) + 1, stamp, :promoted)
+  var entry = @position.next_entry(max(@position.term, rival_term) + 1, stamp, :promoted)
+  entry.over = over
   @apply(entry)
   @role = :primary
   entry
@@ -144,9 +153,17 @@ fn objection_to(fork: Fork) -> Objection? {
   ours = try fork.ours.last()
   theirs = fork.theirs.last()?.position else fork.shared
   if fork.shared == history.beginning { return :unrelated }
-  if theirs.term < ours.position.term { return :superseded }
-  if theirs.term > ours.position.term { return none }
-  if fork.theirs.is_empty() { :behind } else { :rival }
+
+  // Choosing a copy puts it in the later term, but being there doesn't show that it was chosen.
+  if theirs.term < ours.position.term {
+    return if needs_choice(fork.ours, fork.theirs) { :undecided } else { :superseded }
+  }
+
+  if theirs.term > ours.position.term {
+    return if needs_choice(fork.theirs, fork.ours) { :undecided } else { none }
+  }
+
+  if fork.theirs.is_empty() { :behind } else { :tied }
 }
 
 // Applies the entries, oldest first.
@@ -260,14 +277,16 @@ pub fn State.follow(edit self, fork: Fork) {
   }
 
   // If both logs are true, a copy that's only behind, or that meets a later term of the same menu,
-  // does follow, and then has the other's dishes.
+  // does follow, unless that's a rival which wasn't chosen. It then has the other's dishes.
   claim every at_fork: Menu, their_menu: Menu {
     if lead(fork.shared, fork.ours, old @position)
         and lead(fork.shared, fork.theirs, fork.their_position())
         and gives_menu(at_fork, fork.ours, old @menu)
         and gives_menu(at_fork, fork.theirs, their_menu)
         and (fork.ours.size == 0
-          or fork.shared != history.beginning and fork.their_position().term > old @position.term) {
+          or fork.shared != history.beginning
+            and fork.their_position().term > old @position.term
+            and not needs_choice(fork.theirs, fork.ours)) {
       succeeds and every name: Text { @menu.dish(name) == their_menu.dish(name) }
     }
   }
@@ -277,13 +296,17 @@ pub fn State.follow(edit self, fork: Fork) {
   spec has_diverged = has_own and fork.shared != history.beginning
   spec our_term = old @position.term
   spec their_term = fork.their_position().term
+  spec is_undecided = their_term < our_term and needs_choice(fork.ours, fork.theirs)
+    or their_term > our_term and needs_choice(fork.theirs, fork.ours)
   claim if lead(fork.shared, fork.ours, old @position) {
     (fails Objection.unrelated) == (has_own and fork.shared == history.beginning)
-      and (fails Objection.superseded) == (has_diverged and their_term < our_term)
+      and (fails Objection.superseded)
+        == (has_diverged and their_term < our_term and not is_undecided)
       and (fails Objection.behind)
         == (has_diverged and their_term == our_term and fork.theirs.size == 0)
-      and (fails Objection.rival)
+      and (fails Objection.tied)
         == (has_diverged and their_term == our_term and fork.theirs.size > 0)
+      and (fails Objection.undecided) == (has_diverged and is_undecided)
   }
 
   claim if fails Objection(_) { identical(self, old self) }
@@ -300,6 +323,9 @@ pub fn State.follow(edit self, fork: Fork) {
 
   // Nothing else is set aside, and nothing twice.
   claim if succeeds { @adds_to_stranded(old self, fork.ours) }
+
+  // A copy never forgets a promotion, whatever the other's term, unless the manager chose that.
+  claim if succeeds { has_consent(fork.ours, fork.theirs) }
 
   // If a warning has gone, either the new history took it off or it's there for the manager to
   // read.

@@ -8,7 +8,7 @@
 // Bytes before that point are never touched again, so a reader needs no lock.
 import io
 import json { Json }
-import ./history { Entry, Position, keeps_menu_true, lead }
+import ./history { Entry, Position, has_consent, keeps_menu_true, lead }
 import ./seal
 import ./state { State }
 
@@ -169,6 +169,9 @@ pub fn Writer.commit(take self, take state: State, entries: [Entry], undone: [En
   // Just what's undone is set aside, and only a later term has anything undone.
   proved require state.adds_to_stranded(@snapshot.state(), undone)
   proved require undone.size == 0 or state.position.term > @snapshot.state().position.term
+
+  // Only the manager's choice has a promotion undone.
+  proved require has_consent(undone, entries)
 
   // It saves this state and no other, apart from marking an empty copy as begun.
   claim before save_checkpoint(_, saved) {
