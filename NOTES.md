@@ -5,9 +5,6 @@
   reads it, so it doesn't. The copy that set it aside shows it under its menu until it's entered
   again or dismissed. Copies that never received the warning know nothing of it, and a `ship`
   that's repeated after a kill doesn't list it again. The alternative is to ship stranded changes.
-- **Should `promote` check the whole log first?** It reads only the last entry, so it accepts a copy
-  with older damage. That copy's menu is right, and it can ship to terminals that are past the damage,
-  but never to a new one. Checking would refuse what may be the only copy left.
 - **Should entries past the checkpoint be kept?** They're taken for a commit that never finished, and
   the next commit cuts them off. So if someone puts back an old `checkpoint` without its `log`, later
   warnings go with no message, and `check` passes. Likewise, editing a copy made with hard links
@@ -31,8 +28,9 @@
    its dish, or the change that added it was set aside.
 6. Only a primary takes edits, and a primary that was replaced can't overwrite a copy that has heard
    of its successor, unless the manager chose it over that successor.
-7. Damage is reported by any command that reads it. It's never shown as a menu or shipped to another
-   copy.
+7. Damage anywhere in a copy's checkpoint or history is reported by `check`, by `promote` unless the
+   manager says `--anyway`, and by any other command that reads it. It's never shown as a menu or
+   shipped.
 8. Once the manager has chosen between two healthy rivals, shipping from the winner to the loser
    works, and sets aside every change that it undoes.
 
@@ -57,6 +55,9 @@
 - A new term is one above the copy's own, or with `--over`, one above both copies'.
 - Promoting a primary does nothing, unless `--over` names a copy whose term is at least as high, or
   a rival that it hasn't been chosen over yet.
+- `promote --over` reads the loser's log back to where the two parted, and reports damage there even
+  with `--anyway`. If the winner's own damage hides that point, it reads all of the loser's log, and
+  takes the two for rivals.
 - A promotion takes a position in the log. If it's undone it isn't set aside, as it changed no dish.
 - Stranded changes belong to the copy that undid them, and aren't shipped. Their numbers are never
   reused. One stays listed even if a later failover brings that change back.

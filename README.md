@@ -43,6 +43,10 @@ choice serves the winner's terminals and successors, against the loser and its t
 against a later promotion on the losing side. Older builds neither record a choice nor pass one on,
 so if one of them made or shipped yours, make it again for a loser that hasn't followed yet.
 
+`promote` first checks the copy as `check` does, and stops if it's damaged. If no healthy copy is
+left, `--anyway` skips that, with or without `--over`. The checkpoint and the log's last entry still
+have to be intact, and the copy can ship only to terminals that are already past its damage.
+
 It exits with 1 if it refuses a command, 2 for a bad command line, and 3 for damage or a failed read
 or write. After a kill or a 3, the command was done entirely or not at all, and is safe to repeat.
 
@@ -57,7 +61,7 @@ To replace a damaged copy, ship a healthy one to a new folder. Nothing is set as
 keep the old folder until you've read any stranded changes in its `checkpoint`, and any changes at
 the end of its `log` that the healthy copy lacks. Don't put back an old `checkpoint` by itself, which
 drops the later changes without a word, and make terminals with `ship`, not by copying or linking
-files. Run `check` on a copy before you promote it.
+files.
 
 An edit rewrites the checkpoint, and a shipment reads only the entries in which two copies differ.
 With 1,000 dishes and 200,000 entries, an edit or a small shipment took about 3 ms, and a new replica
@@ -90,7 +94,9 @@ Of what any command saves, including one that's added later:
 - Entries leave a history only for a later term, and the same commit sets their changes aside. Only
   `dismiss` saves a stranded list that has lost a change, and it changes nothing else.
 - Promotions leave a history only if an entry that arrives records a choice over the latest of them.
- before it saves the checkpoint for its new entries.
+- A commit syncs the log before it saves the checkpoint for its new entries.
+
+Without `--anyway`, `promote` neither commits nor succeeds unless `check`'s replay has passed.
 
 The proofs stop at the files: they cover the state and entries that a commit is given, and not the
 bytes that it writes or that are read back. They also take two entries with the same number, term and
@@ -99,8 +105,8 @@ random 63-bit id to be the same entry, with the same history before it.
 ## What's checked as it runs
 
 - Whatever a command reads has to pass its checksum, and each entry has to be at the position that
-  led to it. Every command reads the checkpoint and the log's last entry, but only `log`, `check` and
-  a first shipment read the whole history.
+  led to it. Every command reads the checkpoint and the log's last entry, but only `log`, `check`,
+  `promote` and a first shipment read the whole history.
 - A checkpoint's stranded numbers have to go up, and stay within the count of those ever given.
 - Each change that's applied or undone has to fit the menu. `check` replays them all, and compares
   the result with the checkpoint.

@@ -3,11 +3,14 @@ import ./fork
 import ./history { Stamp }
 import ./menu { Edit }
 import ./report
-import ./state { NotPrimary, Objection, State }
+import ./state { Misfit, NotPrimary, Objection, State }
 import ./store
 
 // The command was understood, but it would break a rule, so nothing was changed.
 pub data Refused { reason: Text }
+
+// The check before a promotion found this damage, so nothing was changed.
+pub data Unfit { damage: Text }
 
 const how_to_choose = "Choose one with `promote WINNER --over LOSER`, and ship from the winner"
 
@@ -83,8 +86,27 @@ pub fn ship(from: Path, to: Path) -> Text {
   text
 }
 
-pub fn promote(folder: Path, over: Path?) -> Text {
-  writer = store.open_to_write(folder)
+fn open_if_healthy(folder: Path) -> store.Writer {
+  {
+    writer = store.open_to_write(folder)
+    check_history(folder, writer.snapshot)
+    writer
+  } catch e {
+    match e {
+      store.Damaged(damage) => fail Unfit { damage: damage.message() }
+      Misfit(misfit) => fail Unfit { damage: misfit.message() }
+      else => fail e
+    }
+  }
+}
+
+pub fn promote(folder: Path, over: Path?, anyway: Bool) -> Text {
+  // Unless the manager says --anyway, only a copy that passes the check is promoted, or is said to
+  // be a primary already.
+  claim before store.Writer.commit(_, _, _, _) { anyway or check_history returned _ }
+  claim if succeeds and not anyway { check_history returned _ }
+
+  writer = if anyway { store.open_to_write(folder) } else { open_if_healthy(folder) }
   var state = copy writer.snapshot.state()
   loser = if over is some(other) {
     fork.read_loser(writer.snapshot, store.open(other))
@@ -136,14 +158,17 @@ pub fn show_log(folder: Path) -> Text {
   text
 }
 
-// Other commands read only the part of the log that they need. This replays all of it.
-pub fn check(folder: Path) -> Text {
-  snapshot = store.open(folder)
+// Most commands read only the part of the log that they need. This replays all of it.
+fn check_history(folder: Path, snapshot: store.Snapshot) {
   var replayed = State.new()
   for entry in snapshot.entries() { replayed.apply(entry) }
   if replayed.menu != snapshot.state().menu {
     fail store.Damaged { folder: "{folder}", detail: "its menu isn't the one that its log gives" }
   }
+}
 
-  "the menu matches the log at {report.position_text(replayed.position)}\n"
+pub fn check(folder: Path) -> Text {
+  snapshot = store.open(folder)
+  check_history(folder, snapshot)
+  "the menu matches the log at {report.position_text(snapshot.state().position)}\n"
 }

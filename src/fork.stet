@@ -43,9 +43,21 @@ pub data Loser {
 }
 
 pub fn read_loser(our_copy: Snapshot, their_copy: Snapshot) -> Loser {
-  parting = find(our_copy, their_copy)
+  term = their_copy.state().position.term
+  parting = find(our_copy, their_copy) catch store.Damaged(_) {
+    // Under --anyway, damage to our log may hide the fork, so any of their promotions may be one
+    // that we lack. Damage to their log is met again here, and reported.
+    theirs = their_copy.entries()
+    ours = our_copy.entries_since_damage()
+    return Loser {
+      term,
+      promotions: promotions_in(theirs),
+      needs_choice: needs_choice(ours, theirs),
+    }
+  }
+
   Loser {
-    term: their_copy.state().position.term,
+    term,
     promotions: promotions_in(parting.theirs),
     needs_choice: parting.shared != history.beginning
       and needs_choice(parting.ours, parting.theirs),

@@ -47,7 +47,8 @@ type Command =
   | check(dir: cli.File)  // replay a copy's whole log, and compare that with its menu
 
 data Promotion {
-  over: cli.File?,  // outrank this copy too, if it was promoted without DIR's knowing
+  over: cli.File?,  // choose DIR over this copy, if it was promoted without DIR's knowing
+  anyway: Bool,     // don't check DIR for damage first, as no healthy copy is left
 }
 
 Command is cli.Cli
@@ -79,7 +80,8 @@ fn run(command: Command) -> Text {
     :unwarn(dir, dish, allergen) => edit_dish(dir, dish, :unwarn(allergen_of(allergen)))
     :remove(dir, dish) => edit_dish(dir, dish, :remove)
     :ship(from, to) => commands.ship(from.path(), to.path())
-    :promote(dir, promotion) => commands.promote(dir.path(), promotion.over?.path())
+    :promote(dir, promotion) =>
+      commands.promote(dir.path(), promotion.over?.path(), promotion.anyway)
     :menu(dir) => commands.show_menu(dir.path())
     :stranded(dir) => commands.show_stranded(dir.path())
     :dismiss(dir, numbers) => commands.dismiss(dir.path(), numbers)
@@ -91,6 +93,9 @@ fn run(command: Command) -> Text {
 const refused: u8 = 1
 const storage_failed: u8 = 3
 
+const last_resort = "Promote a healthy copy. If none is left, --anyway skips the check, "
+  + "though the checkpoint and the log's last entry have to be intact"
+
 fn report_error(exit_code: u8, message: Str) -> u8 {
   io.report(exit_code, "menulog: {system.unquoted_line(message)}")
 }
@@ -101,10 +106,9 @@ pub fn main() -> u8 {
     return match e {
       commands.Refused(refusal) => report_error(refused, refusal.reason)
       store.NoCopy(missing) => report_error(refused, "{missing.folder} has no menu")
-      store.Damaged(damage) =>
-        report_error(storage_failed, "{damage.folder} is damaged: {damage.detail}")
-      state.Misfit(misfit) =>
-        report_error(storage_failed, "entry {misfit.number} doesn't fit the history before it")
+      store.Damaged(damage) => report_error(storage_failed, damage.message())
+      state.Misfit(misfit) => report_error(storage_failed, misfit.message())
+      commands.Unfit(unfit) => report_error(storage_failed, "{unfit.damage}. {last_resort}")
       io.Error(failure) => report_error(storage_failed, failure.unquoted())
     }
   }

@@ -1,7 +1,7 @@
 // Promoting a copy that's damaged.
-import server/scenarios { read_file, read_file_bytes, run_command, write_file }
+import server/scenarios { CommandResult, read_file, read_file_bytes, run_command, write_file }
 import ./main
-import ./scene { files_of, ok }
+import ./scene { files_of, ok, run_all }
 import ./seal
 
 with scenarios
@@ -9,10 +9,7 @@ with scenarios
 // Starts with the primary a and its replica b, both at position 3.
 fn with_replica(story: fn()) {
   scenarios.run(main.main, autostart: false, () => {
-    for command in ["init a", "add a Satay 8.50 soy", "add a Tart 3 egg", "ship a b"] {
-      _ = ok(command)
-    }
-
+    run_all(["init a", "add a Satay 8.50 soy", "add a Tart 3 egg", "ship a b"])
     story()
   })
 }
@@ -72,7 +69,7 @@ test "promote reports damage to any byte, as check does, and changes nothing" (
 test "promote reports damage that has a good checksum too" {
   path = each("b/checkpoint", "b/log")
   with_replica(() => {
-    for command in ["price a Satay 9", "ship a b"] { _ = ok(command) }
+    run_all(["price a Satay 9", "ship a b"])
 
     // The checkpoint then has a menu that its log doesn't give, or entry 4 doesn't fit entry 2.
     file = read_file(path) else panic("a copy has both files")
@@ -80,5 +77,69 @@ test "promote reports damage that has a good checksum too" {
     contents = (line.cut(' ').1 else panic("a line has a checksum")).replace("soy", "rye")
     write_file(path, file.replace("{line}\n", seal.sealed(contents)))
     expect_promote_to_report_as_check_does("b", "a")
+  })
+}
+
+fn expect_damage(command: Str, folder: Str, number: Int) {
+  stderr = "menulog: {folder} is damaged: entry {number} of its log can't be read\n"
+  expect run_command(command) == CommandResult { exit_code: 3, stderr }
+}
+
+test "a copy that's promoted anyway takes edits and ships them, but never its damage" {
+  with_replica(() => {
+    damage_entry("b", "Satay")
+    expect ok("promote b --anyway") == "position 4, term 2: became the primary\n"
+    expect ok("promote b --anyway") == "b is already a primary, at position 4, term 2\n"
+    _ = ok("warn b Satay peanut")
+    expect ok("ship b a") == "shipped 2 entries: a is a replica at position 5, term 2\n"
+    expect_damage("check b", "b", 2)
+    expect_damage("ship b new", "b", 2)
+  })
+}
+
+test "a copy that can't be opened isn't promoted anyway" {
+  with_replica(() => {
+    damage_entry("b", "Tart")
+    expect_damage("promote b --anyway", "b", 3)
+  })
+}
+
+// b is in term 3, and has the terminal d. Its rival c is in term 2. They parted after Tart.
+fn with_rivals(story: fn()) {
+  with_replica(() => {
+    run_all(["ship a c", "promote c", "add c Curry 9", "add c Rice 2"])
+    run_all(["promote a --over b", "ship a b", "promote b", "add b Soup 4", "add b Cake 3"])
+    _ = ok("ship b d")
+    story()
+  })
+}
+
+test "a damaged copy can be chosen anyway, once, even if the damage hides where the two parted" {
+  with_rivals(() => {
+    damage_entry("b", each("Satay", "Soup"))
+    choice = "promote b --over c --anyway"
+    expect ok(choice) == "position 8, term 4: became the primary\n"
+    expect ok(choice) == "b is already a primary, at position 8, term 4\n"
+    _ = ok("ship b d")
+    expect ok("ship d c").contains("undid and set aside 2 stranded changes")
+  })
+}
+
+test "damage to the loser before the two parted doesn't stop a choice" {
+  with_rivals(() => {
+    damage_entry("c", "Satay")
+    is_winner_damaged = each(false, true)
+    if is_winner_damaged { damage_entry("b", "Satay") }
+    _ = ok(if is_winner_damaged { "promote b --over c --anyway" } else { "promote b --over c" })
+    expect ok("ship b c").contains("undid and set aside 2 stranded changes")
+  })
+}
+
+test "damage that may hide the loser's promotions is reported" {
+  with_rivals(() => {
+    damage_entry("c", "Curry")
+    before = files_of("b")
+    expect_damage(each("promote b --over c", "promote b --over c --anyway"), "c", 5)
+    expect files_of("b") == before
   })
 }

@@ -2,13 +2,9 @@
 import random
 import server/scenarios { run_command, write_file }
 import ./main
-import ./scene { expect_refusal, files_of, ok, untimed }
+import ./scene { expect_refusal, files_of, ok, run_all, untimed }
 
 with scenarios
-
-fn run_all(commands: [Str]) {
-  for command in commands { _ = ok(command) }
-}
 
 // bar was the primary in term 3. patio missed two promotions, so it took over in term 2.
 fn with_rivals(story: fn()) {

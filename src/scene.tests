@@ -9,6 +9,10 @@ pub fn ok(arguments: Str) -> Text {
   outcome.stdout
 }
 
+pub fn run_all(commands: [Str]) {
+  for command in commands { _ = ok(command) }
+}
+
 pub fn expect_refusal(arguments: Str, reason: Str) {
   expect run_command(arguments) == CommandResult { exit_code: 1, stderr: "menulog: {reason}\n" }
 }

@@ -56,6 +56,8 @@ pub type Objection =
 // An entry doesn't fit the position or the menu that it meets, which only damage can cause.
 pub data Misfit { number: Size }
 
+pub fn Misfit.message(self) -> Text { "entry {@number} doesn't fit the history before it" }
+
 pub fn State.new() -> State { State {} }
 
 pub fn State.is_empty(self) -> Bool { @position.number == 0 }

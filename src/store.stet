@@ -24,6 +24,8 @@ Checkpoint is Json { is_saved = true }
 pub data NoCopy { folder: Text }
 pub data Damaged { folder: Text, detail: Text }
 
+pub fn Damaged.message(self) -> Text { "{@folder} is damaged: {@detail}" }
+
 fn Checkpoint.log_size(self) -> Size {
   if @last is some(link) { link.at + link.size } else { 0 }
 }
@@ -72,6 +74,14 @@ pub fn Snapshot.cursor(self) -> Cursor {
 pub fn Snapshot.entries(self) -> List<Entry> {
   var cursor = @cursor(), entries = List<Entry>()
   while cursor.step_back() is some(entry) { entries.push(entry) }
+  entries.reverse()
+  entries
+}
+
+// Like `entries`, but if the history is damaged, it has only those after the last damaged one.
+pub fn Snapshot.entries_since_damage(self) -> List<Entry> {
+  var cursor = @cursor(), entries = List<Entry>()
+  while (cursor.step_back() catch Damaged(_) { none }) is some(entry) { entries.push(entry) }
   entries.reverse()
   entries
 }
