@@ -55,6 +55,16 @@ test "a name that's invisible is blank" {
   })
 }
 
+test "an allergen with a comma is refused" {
+  with_primary(() => {
+    before = files_of("a")
+    outcome = run_command(each("add a Cake 3 egg, milk", "add a Cake 3 'egg, milk'"))
+    expect outcome.exit_code == 2 and outcome.stdout == ""
+    expect outcome.stderr.contains("each allergen separately, with no comma")
+    expect files_of("a") == before
+  })
+}
+
 test "the log lists the history, oldest first" {
   with_primary(() => {
     expect untimed(ok("log a")) == [
