@@ -2,7 +2,7 @@
 import unicode
 import server/scenarios { run_command }
 import ./main
-import ./scene { ok }
+import ./scene { files_of, ok }
 
 with scenarios
 
@@ -115,5 +115,43 @@ test "names that read differently are different dishes" {
     for name in ["Pâte", "Pâté", "Pate", "Pat e", "Pat", "Pate 2"] {
       expect ok("add a '{name}' 1").contains("{name}: added")
     }
+  })
+}
+
+table Mark | text: Str {
+  comma    | ","
+  space    | " "
+  period   | "."
+  slash    | "/"
+  hidden   | "\u{200b}"
+}
+
+type Marks = List<Mark> where it.size <= 2
+data Punctuation { before: Marks, between: Marks, after: Marks }
+
+fn marked(marks: Marks) -> Text { marks.map(mark => mark.text).join("") }
+
+test "each warning that a reader sees on the menu is one that unwarn takes off" (
+  marks: Punctuation,
+  is_new_dish: Bool,
+  is_first: Bool,
+) {
+  typed = "'{marked(marks.before)}egg{marked(marks.between)}milk{marked(marks.after)}'"
+  allergens = if is_first { "{typed} soy" } else { "soy {typed}" }
+  with_primary(() => {
+    if not is_new_dish { _ = ok("add a Cake 3") }
+    before = files_of("a")
+    command = if is_new_dish { "add a Cake 3" } else { "warn a Cake" }
+    outcome = run_command("{command} {allergens}")
+    if outcome.exit_code != 0 {
+      expect typed.contains(",") and outcome.exit_code == 2 and files_of("a") == before
+      expect outcome.stderr.contains("each allergen separately, with no comma")
+      return
+    }
+
+    menu = ok("menu a")
+    shown = menu.cut_text("contains ").1 else panic("the dish has warnings")
+    for warning in shown.trim().split(',') { _ = ok("unwarn a Cake '{warning}'") }
+    expect ok("menu a").ends_with("no warnings\n")
   })
 }
