@@ -13,8 +13,6 @@
 - **Should `ship` turn a hand-made copy of the primary into a replica?** After `cp -r office till`,
   both are primaries and take edits. `ship office till` changes that only once it has an entry to
   send. The alternative is to give each folder an identity.
-- **Should a comma separate allergens?** It doesn't, so `"egg, milk"` is one warning, though it's
-  shown just like two, and `unwarn` needs all of it.
 
 ## Rules that must always hold
 1. Whenever a copy is killed, it reopens with the menu that its log gives at its recorded position,
@@ -39,6 +37,9 @@
   number of spaces between words, or to invisible characters. Accents and punctuation count. Each
   keeps the spelling that it was added with, an allergen in lower case. Neither can be added if it's
   blank or invisible, or has control characters.
+- `add` and `warn` refuse an allergen with a comma (","), but a dish's name may have one. A warning
+  that an older build saved with a comma still shows and ships, and `unwarn` needs its whole text. If
+  it's set aside, it can't be entered again as it was, so it shows until it's dismissed.
 - If an older build let two matching dishes onto a menu, each is reached by its exact spelling.
 - A price has at most two decimal places, isn't negative, and has no currency.
 - `add` refuses a dish that's already listed, unless it's exactly the same, so it can't replace

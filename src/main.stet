@@ -23,7 +23,13 @@ type Name = Text where is_name(it), "can't be blank or have control characters"
 
 // An older copy may list an invisible name, so the commands that take one off still accept it.
 type NewName = Name where not names.key(it).is_empty(), "can't be blank"
-type NewNames = List<NewName> where it.size > 0
+
+// A menu puts commas between warnings, so one that had its own would read as two. An older copy may
+// have such a warning, so `unwarn` still accepts it.
+type NewAllergen = NewName
+  where not it.contains(","), "can't have a comma. Give each allergen separately, with no comma"
+
+type NewAllergens = List<NewAllergen> where it.size > 0
 type Numbers = List<Size> where it.size > 0
 
 fn is_name(text: Str) -> Bool {
@@ -33,9 +39,9 @@ fn is_name(text: Str) -> Bool {
 // Keeps a restaurant's menu and allergen warnings, and ships their log to its terminals.
 type Command =
   | init(dir: cli.File)  // start a new menu, with DIR as its primary
-  | add(dir: cli.File, dish: NewName, price: Price, allergens: List<NewName>)  // add a dish
+  | add(dir: cli.File, dish: NewName, price: Price, allergens: List<NewAllergen>)  // add a dish
   | price(dir: cli.File, dish: Name, price: Price)  // change a dish's price
-  | warn(dir: cli.File, dish: Name, allergens: NewNames)  // add allergen warnings to a dish
+  | warn(dir: cli.File, dish: Name, allergens: NewAllergens)  // add allergen warnings to a dish
   | unwarn(dir: cli.File, dish: Name, allergen: Name)  // take a warning off a dish
   | remove(dir: cli.File, dish: Name)  // take a dish off the menu
   | ship(from: cli.File, to: cli.File)  // bring TO up to date with FROM, creating it if need be
@@ -56,7 +62,7 @@ Promotion is cli.Cli { over as "--over OTHER" }
 
 fn allergen_of(typed: Str) -> Text { unicode.lower(unicode.trim(typed)) }
 
-fn allergens_of(typed: [NewName]) -> List<Text> { typed.map(name => allergen_of(name)) }
+fn allergens_of(typed: [NewAllergen]) -> List<Text> { typed.map(name => allergen_of(name)) }
 
 fn edit_dish(dir: cli.File, dish: Str, request: menu.Edit) -> Text {
   commands.edit_dish(dir.path(), unicode.trim(dish), request)

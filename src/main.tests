@@ -65,6 +65,13 @@ test "an allergen with a comma is refused" {
   })
 }
 
+test "a dish's name may have a comma" {
+  with_primary(() => {
+    _ = ok("add a 'Cake, iced' 3 egg")
+    expect ok("warn a 'Cake, iced' milk") == "position 4, term 1: Cake, iced: warning added: milk\n"
+  })
+}
+
 test "the log lists the history, oldest first" {
   with_primary(() => {
     expect untimed(ok("log a")) == [
