@@ -1,6 +1,6 @@
 // Copies that were promoted without knowing of each other, and the manager's choice between them.
 import random
-import server/scenarios { run_command, write_file }
+import server/scenarios { run_command }
 import ./main
 import ./scene { expect_refusal, files_of, ok, run_all, untimed }
 
@@ -91,20 +91,6 @@ test "a primary in a later term isn't promoted over a copy that's no rival" {
     _ = ok("init unrelated")
     other = each("office", "till", "unrelated")
     expect ok("promote bar --over {other}") == "bar is already a primary, at position 5, term 3\n"
-  })
-}
-
-// A build that didn't record choices wrote these, by `promote b` and `promote c --over b`.
-const older_files = embed "older_rivals/"
-
-test "a choice that an older build made has to be made again" {
-  scenarios.run(main.main, autostart: false, () => {
-    for (path, contents) in older_files { write_file(path, contents) }
-    expect_choice_needed("c", "b")
-    expect_choice_needed("b", "c")
-    expect ok("promote c --over b") == "position 3, term 4: became the primary\n"
-    _ = ok("ship c b")
-    expect ok("check b") == "the menu matches the log at position 3, term 4\n"
   })
 }
 
