@@ -197,6 +197,21 @@ test "a command that meets a choice between rivals acts as if it ran before or a
   })
 }
 
+// Each may read the other before it's promoted, and then they tie.
+test "after two opposite choices at once, the manager can still choose either copy" {
+  set_time_limit(120s)
+  (winner, loser) = each(("a", "c"), ("c", "a"))
+  with_failover(() => {
+    for command in ["promote a", "promote c"] { _ = ok(command) }
+    choices = ["promote a --over c", "promote c --over a"]
+    _ = simulate(only: [], () => tasks.map(choices, choice => ok(choice)))
+
+    _ = ok("promote {winner} --over {loser}")
+    expect run_command("ship {loser} {winner}").exit_code == 1
+    _ = ok("ship {winner} {loser}")
+  })
+}
+
 test "managers and shippers who all work at once lose no warning" {
   set_time_limit(120s)
   with_failover(() => {

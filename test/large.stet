@@ -58,4 +58,16 @@ fn main() {
   run("{program} stranded a", "#{stranded} ")
   run("{program} dismiss a 1", "{(stranded - 1).with_commas()} stranded changes left")
   run("{program} check a", "matches the log at position {shared + stranded + 3}, term 2")
+
+  // Now the two become rivals, and the one in the earlier term is chosen.
+  run("{program} ship b c", "a replica at")
+  run("{program} promote c", "term 3")
+  add_changes("c", stranded, "milk")
+  run("{program} promote a", "term 3")
+  run("{program} ship a b", "shipped 1 entry")
+  run("{program} promote b --anyway", "term 4")
+  add_changes("b", stranded, "celery")
+  run("{program} promote c --over b", "term 5: became")
+  run("{program} promote c --over b", "already a primary")
+  run("{program} ship c b", "undid and set aside {stranded.with_commas()} stranded changes")
 }
