@@ -40,8 +40,10 @@ promotion starts a new *term*, and only a later term can have a copy undo anythi
 Two copies are *rivals* if each has a promotion that the other lacks. Whatever their terms, `ship`
 refuses until you choose with `menulog promote WINNER --over LOSER`, and ship from the winner. One
 choice serves the winner's terminals and successors, against the loser and its terminals, but not
-against a later promotion on the losing side. Older builds neither record a choice nor pass one on,
-so if one of them made or shipped yours, make it again for a loser that hasn't followed yet.
+against a later promotion on the losing side.
+
+Older builds didn't record choices, so make such a choice again for a loser that hasn't followed yet.
+Update every terminal before you use `--over`, since an older build takes a recorded choice for damage.
 
 `promote` first checks the copy as `check` does, and stops if it's damaged. If no healthy copy is
 left, `--anyway` skips that, with or without `--over`. The checkpoint and the log's last entry still

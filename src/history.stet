@@ -18,7 +18,7 @@ pub data Entry {
   event: Event,
 
   // A promotion that the manager made over another copy names that copy's promotions, and may leave
-  // out those that both had. Older builds skip a field, but would take a new Event for damage.
+  // out those that both had.
   over: List<Position> = [],
 }
 
