@@ -1,18 +1,10 @@
 # Notes
 
 ## Open questions about the spec
-- **Should a set-aside warning go back on the menu by itself?** The spec only says that the manager
-  reads it, so it doesn't. The copy that set it aside shows it under its menu until it's entered
-  again or dismissed. Copies that never received the warning know nothing of it, and a `ship`
-  that's repeated after a kill doesn't list it again. The alternative is to ship stranded changes.
-- **Should entries past the checkpoint be kept?** They're taken for a commit that never finished, and
-  the next commit cuts them off. So if someone puts back an old `checkpoint` without its `log`, later
-  warnings go with no message, and `check` passes. Likewise, editing a copy made with hard links
-  (`cp -al`) cuts the original's log, which is then reported as damaged. The alternative is to set
-  such entries aside, which would also list commands that were killed.
-- **Should `ship` turn a hand-made copy of the primary into a replica?** After `cp -r office till`,
-  both are primaries and take edits. `ship office till` changes that only once it has an entry to
-  send. The alternative is to give each folder an identity.
+- **Should repeating a choice do nothing even after the loser has followed?** Until then it does
+  nothing. Afterward the two share a term, so the winner is promoted once more, as it was before
+  choices were recorded, and nothing is undone. The alternative is never to promote a primary over a
+  copy that has only a part of its history.
 
 ## Rules that must always hold
 1. Whenever a copy is killed, it reopens with the menu that its log gives at its recorded position,

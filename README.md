@@ -61,13 +61,22 @@ undone entry leaves the history but stays in `log`.
 
 To replace a damaged copy, ship a healthy one to a new folder. Nothing is set aside for you then, so
 keep the old folder until you've read any stranded changes in its `checkpoint`, and any changes at
-the end of its `log` that the healthy copy lacks. Don't put back an old `checkpoint` by itself, which
-drops the later changes without a word, and make terminals with `ship`, not by copying or linking
-files.
+the end of its `log` that the healthy copy lacks.
 
 An edit rewrites the checkpoint, and a shipment reads only the entries in which two copies differ.
 With 1,000 dishes and 200,000 entries, an edit or a small shipment took about 3 ms, and a new replica
-0.4 s and 140 MB of memory.
+0.4 s and 150 MB of memory. A promotion took 0.2 s, nearly all of it for the check.
+
+## Limits
+
+- A set-aside warning never goes back on the menu by itself. Only the copy that set it aside shows it,
+  until it's entered again or dismissed. A `ship` that's repeated after a kill doesn't list it again,
+  so read `stranded`.
+- Entries past the checkpoint count as an unfinished command, and the next commit cuts them off. So
+  don't put back an old `checkpoint` by itself: later warnings go without a word, and `check` passes.
+- A hand-made copy of a primary stays a primary, and takes edits, until it receives an entry. Editing
+  one that's made of hard links (`cp -al`) damages the original's log. So make terminals with `ship`.
+- Two opposite choices that are made at the same moment may tie, and `ship` then asks again.
 
 ## What's proved
 
@@ -102,7 +111,8 @@ Without `--anyway`, `promote` neither commits nor succeeds unless `check`'s repl
 
 The proofs stop at the files: they cover the state and entries that a commit is given, and not the
 bytes that it writes or that are read back. They also take two entries with the same number, term and
-random 63-bit id to be the same entry, with the same history before it.
+random 63-bit id to be the same entry, with the same history before it. They count two copies as
+rivals if the one in the earlier term has a promotion of its own, since only a promotion starts a term.
 
 ## What's checked as it runs
 
@@ -121,8 +131,10 @@ random 63-bit id to be the same entry, with the same history before it.
   include undoing several changes on a copy that already has stranded ones.
 - That `promote --over` records a choice over just the loser's promotions, in a term above the
   loser's, and so that the winner can then ship. Random failovers among five copies try that.
-- That commands which run at the same time act as if they took turns.
-- Which names match, and that an allergen is shown in the letters that were typed.
+- That commands which run at the same time act as if they took turns, apart from opposite choices.
+- Which names match, that an allergen is shown in the letters that were typed, and that one with a
+  comma is refused.
+- That copies which an older build wrote still work.
 - That a command line becomes the right edit, that a command which is allowed gets as far as its
   commit, and the wording and printing of its output. Random edits, shipments and failovers among
   three copies are compared with a plain model, with several allergens at once and in either case.
