@@ -103,7 +103,12 @@ fn open_if_healthy(folder: Path) -> store.Writer {
 pub fn promote(folder: Path, over: Path?, anyway: Bool) -> Text {
   // Unless the manager says --anyway, only a copy that passes the check is promoted, or is said to
   // be a primary already.
-  claim before store.Writer.commit(_, _, _, _) { anyway or check_history returned _ }
+  claim before store.Writer.commit(to, _, _, _) {
+    anyway
+      or last check_history(_, checked) returned _
+        and identical(checked.state(), to.snapshot.state())
+  }
+
   claim if succeeds and not anyway { check_history returned _ }
 
   writer = if anyway { store.open_to_write(folder) } else { open_if_healthy(folder) }
