@@ -1,10 +1,9 @@
 # Notes
 
 ## Open questions about the spec
-- **Should repeating a choice do nothing even after the loser has followed?** Until then it does
-  nothing. Afterward the two share a term, so the winner is promoted once more, as it was before
-  choices were recorded, and nothing is undone. The alternative is never to promote a primary over a
-  copy that has only a part of its history.
+- **Should a change be closed if an older build had already brought it back?** That build left it on
+  the stranded list. It doesn't enter the history again, so it stays there until it's dismissed, and
+  `recover` says "already recovered". The alternative is for `ship` to search the history for it.
 
 ## Rules that must always hold
 1. Whenever a copy is killed, it reopens with the menu that its log gives at its recorded position,
@@ -12,10 +11,12 @@
 2. A copy applies changes in order. It never skips one, and never applies one twice.
 3. A returning copy undoes exactly the changes that the new primary doesn't have, even if both logs
    use the same numbers, and then has the new primary's menu.
-4. Every change that's undone is set aside, once, in order and under its own number, and stays there
-   until the manager dismisses it. Nothing else is set aside.
+4. Every change that's undone is set aside, once, in order and under its own number. For a recovery,
+   that's the original change. Nothing else is set aside. It leaves a copy's list only if the manager
+   dismisses it, or that copy's own history has it or its recovery.
 5. An allergen warning never silently vanishes. It leaves a menu only if someone took it off, removed
-   its dish, or the change that added it was set aside.
+   its dish, or the change that added it was set aside. While it shows as "may contain", that change
+   is dismissed only with `--anyway`.
 6. Only a primary takes edits, and a primary that was replaced can't overwrite a copy that has heard
    of its successor, unless the manager chose it over that successor.
 7. Damage anywhere in a copy's checkpoint or history is reported by `check`, by `promote` unless the
@@ -23,6 +24,10 @@
    shipped.
 8. Once the manager has chosen between two healthy rivals, shipping from the winner to the loser
    works, and sets aside every change that it undoes.
+9. `recover` never takes a warning or a dish off the menu without the manager's approval, and every
+   warning that a recovered change added is then on its dish.
+10. No history has a change twice, itself or as a recovery, however many copies it's recovered from,
+    and whenever a command is killed and repeated. A `recover` happens entirely or not at all.
 
 ## Other rules that a user would notice
 - Dish names and allergens are free text, and are matched without regard to case, to the kind or
@@ -31,7 +36,7 @@
   blank or invisible, or has control characters.
 - `add` and `warn` refuse an allergen with a comma (","), but a dish's name may have one. A warning
   that an older build saved with a comma still shows and ships, and `unwarn` needs its whole text. If
-  it's set aside, it can't be entered again as it was, so it shows until it's dismissed.
+  it's set aside, only `recover` can put it back as it was.
 - If an older build let two matching dishes onto a menu, each is reached by its exact spelling.
 - A price has at most two decimal places, isn't negative, and has no currency.
 - `add` refuses a dish that's already listed, unless it's exactly the same, so it can't replace
@@ -47,13 +52,20 @@
   a restored backup, `ship` asks for a choice.
 - A new term is one above the copy's own, or with `--over`, one above both copies'.
 - Promoting a primary does nothing, unless `--over` names a copy whose term is at least as high, or
-  a rival that it hasn't been chosen over yet.
+  a rival that it hasn't been chosen over yet. So repeating a choice does nothing until the loser has
+  followed. After that the two share a term, and the winner is promoted once more.
 - `promote --over` reads the loser's log back to where the two parted, and reports damage there even
   with `--anyway`. If the winner's own damage hides that point, it reads all of the loser's log, and
   takes the two for rivals.
 - A promotion takes a position in the log. If it's undone it isn't set aside, as it changed no dish.
 - Stranded changes belong to the copy that undid them, and aren't shipped. Their numbers are never
-  reused. One stays listed even if a later failover brings that change back.
+  reused.
+- `recover` takes any number that FROM ever gave after `--approve`, even one that's since been closed
+  or dismissed. Its count leaves out the changes that it skips.
+- A recovery's line spells the dish as PRIMARY lists it, and a held line as the stranded change does.
+- `recover` reads PRIMARY's log back only to FROM's position and to the oldest of its stranded
+  changes, so damage before those doesn't stop it.
+- `dismiss` reports a number that the copy never gave before it objects to a "may contain".
 - A set-aside warning that was entered again shows as "may contain" once more if it's later taken off
-  or its dish is removed, until its stranded change is dismissed.
+  or its dish is removed, until its stranded change is closed or dismissed.
 - A folder that has a `log` but no `checkpoint` counts as damaged, and is never written to.
