@@ -13,6 +13,7 @@ pub data Refused { reason: Text }
 pub data Unfit { damage: Text }
 
 const how_to_choose = "Choose one with `promote WINNER --over LOSER`, and ship from the winner"
+const how_to_dismiss = "Put that warning back on the menu, or use --anyway to drop it regardless"
 
 fn new_stamp() -> Stamp {
   Stamp { id: Random.below(Int.max_value()), time: Clock.now() }
@@ -128,12 +129,18 @@ pub fn promote(folder: Path, over: Path?, anyway: Bool) -> Text {
   report.committed(entry)
 }
 
-pub fn dismiss(folder: Path, numbers: [Size]) -> Text {
+pub fn dismiss(folder: Path, numbers: [Size], anyway: Bool) -> Text {
   // The changes that the manager names go, and all the others stay.
   claim before store.Writer.commit_in_place(to, saved) {
     every change in to.snapshot.state().stranded {
       saved.stranded.has(change) == not numbers.has(change.number)
     }
+  }
+
+  // Unless the manager says --anyway, no "may contain" goes with them.
+  claim before store.Writer.commit_in_place(to, _) {
+    anyway
+      or every warning in to.snapshot.state().missing_warnings() { not numbers.has(warning.number) }
   }
 
   writer = store.open_to_write(folder)
@@ -145,6 +152,14 @@ pub fn dismiss(folder: Path, numbers: [Size]) -> Text {
 
     state.dismiss(number) catch _ {
       fail Refused { reason: "{folder} has no stranded change #{number}" }
+    }
+  }
+
+  if not anyway {
+    shown = writer.snapshot.state().missing_warnings()
+    if shown.first_where(warning => numbers.has(warning.number)) is some(warning) {
+      reason = "#{warning.number} still shows that {warning.dish} may contain {warning.allergen}"
+      fail Refused { reason: "{reason}. {how_to_dismiss}" }
     }
   }
 

@@ -99,7 +99,7 @@ test "whatever fails, choosing between rivals is all or nothing" {
 
 test "whatever fails, a dismissal is all or nothing" {
   set_time_limit(120s)
-  check_write("dismiss c 1", "c")
+  check_write("dismiss c 1 --anyway", "c")
 }
 
 test "whatever fails, undoing several changes on a copy that has a stranded one is all or nothing" {
@@ -111,7 +111,7 @@ test "whatever fails, dismissing several changes is all or nothing" {
   set_time_limit(120s)
   with_second_failover(() => {
     _ = ok("ship a c")
-    check_in_scene("dismiss c 4 1", "c")
+    check_in_scene("dismiss c 4 1 --anyway", "c")
   })
 }
 
@@ -157,17 +157,17 @@ test "a primary never loses a change that it has shipped" {
   })
 }
 
-table Pair         | first: Str         | second: Str {
-  two_inits        | "init new"         | "init new"
-  two_edits        | "warn b Satay egg" | "price b Satay 9"
-  edit_and_read    | "warn b Satay egg" | "menu b"
-  edit_and_ship    | "warn b Satay egg" | "ship b c"
-  edit_and_rejoin  | "warn a Satay egg" | "ship b a"
-  read_and_rejoin  | "check a"          | "ship b a"
-  two_first_ships  | "ship a new"       | "ship b new"
-  opposite_ships   | "ship a b"         | "ship b a"
-  promote_and_ship | "promote c"        | "ship b c"
-  dismiss_and_ship | "dismiss c 1"      | "ship b c"
+table Pair         | first: Str             | second: Str {
+  two_inits        | "init new"             | "init new"
+  two_edits        | "warn b Satay egg"     | "price b Satay 9"
+  edit_and_read    | "warn b Satay egg"     | "menu b"
+  edit_and_ship    | "warn b Satay egg"     | "ship b c"
+  edit_and_rejoin  | "warn a Satay egg"     | "ship b a"
+  read_and_rejoin  | "check a"              | "ship b a"
+  two_first_ships  | "ship a new"           | "ship b new"
+  opposite_ships   | "ship a b"             | "ship b a"
+  promote_and_ship | "promote c"            | "ship b c"
+  dismiss_and_ship | "dismiss c 1 --anyway" | "ship b c"
 }
 
 test "two commands at once act as if one ran after the other" {
@@ -180,7 +180,15 @@ test "two commands at once act as if one ran after the other" {
 
 test "a command that meets a second return acts as if it ran before or after it" {
   set_time_limit(120s)
-  other = each("dismiss c 1", "dismiss c 2", "warn c Curry fish", "ship a c", "menu c", "ship c b")
+  other = each(
+    "dismiss c 1 --anyway",
+    "dismiss c 2",
+    "dismiss c 2 --anyway",
+    "warn c Curry fish",
+    "ship a c",
+    "menu c",
+    "ship c b",
+  )
   (first, second) = each(("ship a c", other), (other, "ship a c"))
   reads: List<Text> = ["menu b", "menu c", "check c"]
   with_second_failover(() => check_concurrent(first, second, reads: reads))

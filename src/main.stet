@@ -49,7 +49,8 @@ type Command =
   | menu(dir: cli.File)  // print a copy's role, position and menu
   | log(dir: cli.File)  // print a copy's history
   | stranded(dir: cli.File)  // print the changes that a copy undid and set aside
-  | dismiss(dir: cli.File, numbers: Numbers)  // drop stranded changes that you've dealt with
+  // drop stranded changes that you've dealt with
+  | dismiss(dir: cli.File, numbers: Numbers, Dismissal)
   | check(dir: cli.File)  // replay a copy's whole log, and compare that with its menu
 
 data Promotion {
@@ -57,7 +58,12 @@ data Promotion {
   anyway: Bool,     // don't check DIR for damage first, as no healthy copy is left
 }
 
+data Dismissal {
+  anyway: Bool,  // drop a change even if it still shows as "may contain"
+}
+
 Command is cli.Cli
+Dismissal is cli.Cli
 Promotion is cli.Cli { over as "--over OTHER" }
 
 fn allergen_of(typed: Str) -> Text { unicode.lower(unicode.trim(typed)) }
@@ -76,7 +82,7 @@ fn run(command: Command) -> Text {
   }
 
   // Only `dismiss` can save a stranded list that has lost a change.
-  claim if command is not :dismiss(_, _) { store.Writer.commit_in_place never called }
+  claim if command is not :dismiss(_, _, _) { store.Writer.commit_in_place never called }
 
   match command {
     :init(dir) => commands.init(dir.path())
@@ -90,7 +96,7 @@ fn run(command: Command) -> Text {
       commands.promote(dir.path(), promotion.over?.path(), promotion.anyway)
     :menu(dir) => commands.show_menu(dir.path())
     :stranded(dir) => commands.show_stranded(dir.path())
-    :dismiss(dir, numbers) => commands.dismiss(dir.path(), numbers)
+    :dismiss(dir, numbers, dismissal) => commands.dismiss(dir.path(), numbers, dismissal.anyway)
     :check(dir) => commands.check(dir.path())
     :log(dir) => commands.show_log(dir.path())
   }

@@ -22,8 +22,8 @@ type Step =
   | act(Folder, Act)
   | ship(Folder, Folder)
   | promote(Folder, over: Folder?)
-  | dismiss_oldest(Folder)
-  | dismiss_newest(Folder)
+  | dismiss_oldest(Folder, anyway: Bool)
+  | dismiss_newest(Folder, anyway: Bool)
 
 // Each record has the serial number of the step that made it, which is also the price that it sets.
 // One with no act is a promotion, and `over` has the whole history of the copy that it was made
@@ -152,6 +152,15 @@ fn Site.promote(edit self, loser: Site?, serial: Int) {
   @is_primary = true
 }
 
+fn Site.dismiss(edit self, at: Int, anyway: Bool) -> Bool {
+  change = @set_aside.get(at) else return false
+  is_shown = change.warnings.any(allergen => not @warns(change.food, allergen))
+  if is_shown and not anyway { return false }
+
+  _ = @set_aside.remove(at)
+  true
+}
+
 fn Site.expected_menu(self) -> List<Text> {
   role = if @is_primary { "primary" } else { "replica" }
   var lines: List<Text> = ["{role} at position {@history.size}, term {@term()}"]
@@ -213,12 +222,12 @@ fn take_step(edit sites: List<Site>, step: Step, serial: Int) -> (Text, Bool, Fo
       option = over.map(other => " --over {other.name}") else ""
       ("promote {folder.name}{option}", true, folder)
     }
-    :dismiss_oldest(folder) | :dismiss_newest(folder) => {
+    :dismiss_oldest(folder, anyway) | :dismiss_newest(folder, anyway) => {
       edit site = sites[Int(folder)]
-      has_one = not site.set_aside.is_empty()
-      at = if step is :dismiss_oldest(_) { 0 } else { site.set_aside.size - 1 }
-      number = if has_one { site.set_aside.remove(at).number } else { site.set_aside_ever + 1 }
-      ("dismiss {folder.name} {number}", has_one, folder)
+      at = if step is :dismiss_oldest(_, _) { 0 } else { site.set_aside.size - 1 }
+      number = site.set_aside.get(at)?.number else site.set_aside_ever + 1
+      option = if anyway { " --anyway" } else { "" }
+      ("dismiss {folder.name} {number}{option}", site.dismiss(at, anyway), folder)
     }
   }
 }
@@ -284,7 +293,14 @@ fn random_step(edit rng: random.Rng) -> Step {
   match rng.below(20) {
     0 => :promote(folder, other)
     1 | 2 => :promote(folder, none)
-    3 => if rng.below(2) == 0 { :dismiss_oldest(folder) } else { :dismiss_newest(folder) }
+    3 => {
+      anyway = rng.below(2) == 0
+      if rng.below(2) == 0 {
+        :dismiss_oldest(folder, anyway)
+      } else {
+        :dismiss_newest(folder, anyway)
+      }
+    }
     4..=7 => :ship(other, folder)
     else => :act(folder, random_act(edit rng))
   }

@@ -56,7 +56,7 @@ fn main() {
   run("{program} ship b a", "undid and set aside {stranded.with_commas()} stranded changes")
   run("{program} menu a", "! Dish 999 may contain sesame")
   run("{program} stranded a", "#{stranded} ")
-  run("{program} dismiss a 1", "{(stranded - 1).with_commas()} stranded changes left")
+  run("{program} dismiss a 1 --anyway", "{(stranded - 1).with_commas()} stranded changes left")
   run("{program} check a", "matches the log at position {shared + stranded + 3}, term 2")
 
   // Now the two become rivals, and the one in the earlier term is chosen.
