@@ -70,7 +70,7 @@ pub fn ship(from: Path, to: Path) -> Text {
   }
 
   parting = fork.find(writer.snapshot, source)
-  state.follow(parting) catch Objection(objection) {
+  reconciled = state.follow(parting) catch Objection(objection) {
     reason = match objection {
       :unrelated => "{from} and {to} are different menus, with no history in common"
       :superseded => "{from} is in an earlier term than {to}. Ship the current primary to {from}"
@@ -82,7 +82,7 @@ pub fn ship(from: Path, to: Path) -> Text {
     fail Refused { reason }
   }
 
-  text = report.shipped("{to}", parting, writer.snapshot.state(), state)
+  text = report.shipped("{to}", parting, reconciled, state.position)
   writer.commit(state, parting.theirs, undone: parting.ours)
   text
 }
@@ -163,7 +163,7 @@ pub fn dismiss(folder: Path, numbers: [Size], anyway: Bool) -> Text {
     }
   }
 
-  text = "{report.stranded_count(state.stranded)} left\n"
+  text = "{report.stranded_count(state.stranded.size)} left\n"
   writer.commit_in_place(state)
   text
 }

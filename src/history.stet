@@ -63,6 +63,11 @@ pub fn needs_choice(later: [Entry], earlier: [Entry]) -> Bool {
 
 // The rest of this file defines the terms that claims use.
 
+// Whether one of the entries is this change.
+pub spec fn has_change(entries: [Entry], change: Entry) -> Bool {
+  any entry in entries { entry.position == change.position }
+}
+
 spec fn is_latest_promotion(entries: [Entry], at: Int) -> Bool {
   entries[at].event is :promoted
     and every later in at + 1..entries.size { entries[later].event is not :promoted }

@@ -81,7 +81,7 @@ fn run(command: Command) -> Text {
     store.Writer.commit never failed and store.Writer.commit_in_place never failed
   }
 
-  // Only `dismiss` can save a stranded list that has lost a change.
+  // Only `dismiss` can save a stranded list that has lost a change which the history lacks.
   claim if command is not :dismiss(_, _, _) { store.Writer.commit_in_place never called }
 
   match command {

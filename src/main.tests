@@ -1,7 +1,7 @@
 // These tests run the real main on a simulated machine.
 import server/scenarios { CommandResult, read_file, read_file_bytes, run_command, write_file }
 import ./seal
-import ./scene { copy_folder, expect_refusal, files_of, ok, untimed }
+import ./scene { copy_folder, expect_refusal, files_of, ok, run_all, untimed }
 
 with scenarios
 
@@ -270,6 +270,23 @@ test "a terminal that got further than the new primary sets its extra changes as
     _ = ok("ship b c")
     _ = ok("ship b a")
     expect ok("stranded c") == ok("stranded a") and ok("log c") == ok("log b")
+  })
+}
+
+test "a stranded change is closed when a later failover brings it back" {
+  with_failover(() => {
+    run_all(["ship a c", "price a Satay 10", "ship b a", "promote c --over b"])
+    expect untimed(ok("ship c a")) == [
+      "the histories parted after position 2, term 1",
+      "undid and set aside 1 stranded change:",
+      "#4 position 4, term 2: Soup: added at 4.00 (no warnings)",
+      "closed 2 stranded changes: #1, #2",
+      "shipped 3 entries: a is a replica at position 5, term 3",
+    ]
+    expect untimed(ok("stranded a")) == [
+      "#3 position 5, term 1: Satay: price 9.00 -> 10.00",
+      "#4 position 4, term 2: Soup: added at 4.00 (no warnings)",
+    ]
   })
 }
 

@@ -32,7 +32,14 @@ data Record { serial: Int, term: Int, act: Act?, over: List<Int> = [] }
 data Served { name: Text, price: Int, allergens: List<Allergen> = [] }
 
 // The dish is as it was spelled then, and `warnings` are those that it didn't have before.
-data SetAside { number: Int, line: Text, food: Food, name: Text, warnings: List<Allergen> }
+data SetAside {
+  number: Int,
+  serial: Int,
+  line: Text,
+  food: Food,
+  name: Text,
+  warnings: List<Allergen>,
+}
 
 data Site {
   is_primary: Bool = false,
@@ -44,6 +51,8 @@ data Site {
 fn Site.term(self) -> Int { @history[@history.size - 1].term }
 
 fn Site.promotions(self) -> List<Record> { @history.filter(record => record.act is none) }
+
+fn Site.has_change(self, serial: Int) -> Bool { @history.any(record => record.serial == serial) }
 
 fn Site.is_rival_of(self, other: Site) -> Bool {
   @promotions().any(record => not other.history.has(record))
@@ -105,7 +114,14 @@ fn set_aside(history: [Record], act: Act, number: Int) -> SetAside {
 
   place = "position {history.size}, term {history[history.size - 1].term}"
   line = "#{number} {place}: {after.name}: {what}"
-  SetAside { number, line, food: act.food, name: after.name, warnings }
+  SetAside {
+    number,
+    serial: history[history.size - 1].serial,
+    line,
+    food: act.food,
+    name: after.name,
+    warnings,
+  }
 }
 
 fn Site.warns(self, food: Food, allergen: Allergen) -> Bool {
@@ -139,6 +155,7 @@ fn Site.receive(edit self, source: Site) -> Bool {
   }
 
   (@history, @is_primary) = (source.history, false)
+  @set_aside.retain(change => not source.has_change(change.serial))
   true
 }
 

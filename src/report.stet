@@ -4,7 +4,7 @@ import unicode
 import ./history { Entry, Fork, Position }
 import ./menu { Change, Dish }
 import ./names
-import ./state { MissingWarning, State, Stranded }
+import ./state { MissingWarning, Reconciled, State, Stranded }
 
 fn listed(allergens: [Text]) -> Text { allergens.join(", ") }
 
@@ -57,24 +57,27 @@ pub fn stranded_text(state: State) -> Text {
   if state.stranded.is_empty() { "no stranded changes\n" } else { stranded_lines(state.stranded) }
 }
 
-pub fn shipped(target: Str, fork: Fork, before: State, after: State) -> Text {
+pub fn shipped(target: Str, fork: Fork, reconciled: Reconciled, position: Position) -> Text {
   var text = ""
   if not fork.ours.is_empty() {
     text.add("the histories parted after {position_text(fork.shared)}\n")
   }
 
-  set_aside = after.stranded[before.stranded.size..]
+  Reconciled { set_aside, closed } = reconciled
   if not set_aside.is_empty() {
-    text.add("undid and set aside {stranded_count(set_aside)}:\n{stranded_lines(set_aside)}")
+    text.add("undid and set aside {stranded_count(set_aside.size)}:\n{stranded_lines(set_aside)}")
+  }
+
+  if not closed.is_empty() {
+    numbers = closed.map(number => "#{number}").join(", ")
+    text.add("closed {stranded_count(closed.size)}: {numbers}\n")
   }
 
   count = fork.theirs.size.with_noun("entry", "entries")
-  text + "shipped {count}: {target} is a replica at {position_text(after.position)}\n"
+  text + "shipped {count}: {target} is a replica at {position_text(position)}\n"
 }
 
-pub fn stranded_count(changes: [Stranded]) -> Text {
-  changes.size.with_noun("stranded change", "stranded changes")
-}
+pub fn stranded_count(count: Int) -> Text { count.with_noun("stranded change", "stranded changes") }
 
 pub fn menu_text(state: State) -> Text {
   claim every warning in state.missing_warnings() { result.contains(warning_line(warning)) }
@@ -92,7 +95,7 @@ fn alerts(state: State) -> Text {
 
   if state.stranded.is_empty() { return "" }
 
-  var text = "! {stranded_count(state.stranded)} for the manager to read\n"
+  var text = "! {stranded_count(state.stranded.size)} for the manager to read\n"
   for warning in state.missing_warnings() { text.add(warning_line(warning)) }
   text
 }

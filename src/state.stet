@@ -1,8 +1,8 @@
 // All that one copy knows, and the only ways in which that can change. Nothing here uses a file.
 import json { Json }
 import ./history {
-  Entry, Fork, Position, Stamp, adds_warning, drops_warning, gives, gives_menu, has_consent, lead,
-  needs_choice, replayed,
+  Entry, Fork, Position, Stamp, adds_warning, drops_warning, gives, gives_menu, has_change,
+  has_consent, lead, needs_choice, replayed,
 }
 import ./menu { Dish, Edit, Menu, mentions, warns_of }
 import ./names
@@ -24,8 +24,8 @@ pub type State {
   claim every change in @stranded { 1 <= change.number <= @stranded_ever }
   claim every i in 1..@stranded.size { @stranded[i - 1].number < @stranded[i].number }
 
-  // Nothing but a dismissal takes a change off the stranded list.
-  claim every method except [dismiss] {
+  // Nothing but dismissing or closing takes a change off the stranded list.
+  claim every method except [dismiss, close, follow] {
     every kept in (old self).stranded { @stranded.has(kept) }
   }
 
@@ -44,6 +44,9 @@ pub data NoSuchStranded { number: Size }
 
 // A warning that a stranded change added, and that the menu doesn't have now.
 pub data MissingWarning { number: Size, dish: Text, allergen: Text }
+
+// What following another copy did to the stranded list. A change may be in both of these.
+pub data Reconciled { set_aside: List<Stranded>, closed: List<Size> }
 
 // Why a copy won't follow another.
 pub type Objection =
@@ -241,22 +244,36 @@ spec fn State.has_set_aside(self, entry: Entry) -> Bool {
   any stranded in @stranded { stranded.entry == entry }
 }
 
-// Whether the stranded list is the earlier one, and then the changes among these entries, each once
-// and in order, with the next numbers.
-pub spec fn State.adds_to_stranded(self, earlier: State, undone: [Entry]) -> Bool {
+// Whether the stranded list is the earlier one, and then the changes that are undone, each once and
+// in order, with the next numbers. It may lack only those that are among the added entries.
+pub spec fn State.accounts_for(self, earlier: State, undone: [Entry], added: [Entry]) -> Bool {
   changes = undone.filter(entry => entry.event is :changed(_))
-  kept = earlier.stranded.size
-  @stranded.size == kept + changes.size
-    and @stranded_ever == earlier.stranded_ever + changes.size
-    and (every i in 0..kept { @stranded[i] == earlier.stranded[i] })
-    and every i in 0..changes.size {
-      @stranded[kept + i].entry == changes[i]
-        and @stranded[kept + i].number == earlier.stranded_ever + i + 1
+  given = earlier.stranded_ever
+  @stranded_ever == given + changes.size
+    and (every kept in earlier.stranded { @stranded.has(kept) or has_change(added, kept.entry) })
+    and (every i in 0..changes.size {
+      has_change(added, changes[i]) or any listed in @stranded {
+        listed.number == given + i + 1 and listed.entry == changes[i]
+      }
+    })
+    and every listed in @stranded {
+      earlier.stranded.has(listed)
+        or given < listed.number <= given + changes.size
+          and listed.entry == changes[listed.number - given - 1]
     }
 }
 
 fn State.set_aside(edit self, entries: [Entry]) {
-  claim @adds_to_stranded(old self, entries)
+  spec changes = entries.filter(entry => entry.event is :changed(_))
+  spec kept = old @stranded.size
+  claim @stranded.size == kept + changes.size
+    and @stranded_ever == old @stranded_ever + changes.size
+  claim every i in 0..kept { @stranded[i] == (old @stranded)[i] }
+  claim every i in 0..changes.size {
+    @stranded[kept + i].entry == changes[i]
+      and @stranded[kept + i].number == old @stranded_ever + i + 1
+  }
+
   claim every entry in entries {
     if entry.event is :changed(_) { @has_set_aside(entry) }
   }
@@ -268,9 +285,23 @@ fn State.set_aside(edit self, entries: [Entry]) {
   }
 }
 
+// Drops the stranded changes that these entries have brought into the copy's history, and returns
+// their numbers.
+pub fn State.close(edit self, entries: [Entry]) -> List<Size> {
+  claim every change: Stranded {
+    @stranded.has(change) == ((old @stranded).has(change) and not has_change(entries, change.entry))
+  }
+
+  if @stranded.is_empty() { return [] }
+  arrived = Set.of(entries.map(entry => entry.position))
+  closed = @stranded.filter(change => arrived.has(change.entry.position))
+  @stranded.retain(change => not arrived.has(change.entry.position))
+  closed.map(change => change.number)
+}
+
 // Takes on another copy's history, as a replica. Changes that only this copy has are set aside and
 // undone first. After a Misfit the state is partly changed, and has to be thrown away.
-pub fn State.follow(edit self, fork: Fork) {
+pub fn State.follow(edit self, fork: Fork) -> Reconciled {
   // If each dish was what our entries made of it since the fork, it's now what theirs make of it.
   claim every name: Text, at_fork: Dish? {
     if succeeds and gives(at_fork, fork.ours, name, (old self).menu.dish(name)) {
@@ -320,11 +351,16 @@ pub fn State.follow(edit self, fork: Fork) {
   // Only a later term can have anything undone, and every change that's undone is set aside.
   claim if succeeds and fork.ours.size > 0 { @position.term > old @position.term }
   claim every entry in fork.ours {
-    if succeeds and entry.event is :changed(_) { @has_set_aside(entry) }
+    if succeeds and entry.event is :changed(_) {
+      @has_set_aside(entry) or has_change(fork.theirs, entry)
+    }
   }
 
-  // Nothing else is set aside, and nothing twice.
-  claim if succeeds { @adds_to_stranded(old self, fork.ours) }
+  // Nothing else is set aside, and nothing twice. Just the changes that arrive are closed.
+  claim if succeeds { @accounts_for(old self, fork.ours, fork.theirs) }
+  claim if succeeds {
+    every change in @stranded { not has_change(fork.theirs, change.entry) }
+  }
 
   // A copy never forgets a promotion, whatever the other's term, unless the manager chose that.
   claim if succeeds { has_consent(fork.ours, fork.theirs) }
@@ -352,11 +388,14 @@ pub fn State.follow(edit self, fork: Fork) {
   }
 
   if objection_to(fork) is some(objection) { fail objection }
+  kept = @stranded.size
   @set_aside(fork.ours)
+  set_aside = copy @stranded[kept..]
   @rewind(fork.ours)
   if @position != fork.shared { fail Misfit { number: @position.number } }
   @advance(fork.theirs)
   @role = :replica
+  Reconciled { set_aside, closed: @close(fork.theirs) }
 }
 
 // Whether this is the earlier state, less any number of its stranded changes.

@@ -176,8 +176,10 @@ pub fn Writer.commit(take self, take state: State, entries: [Entry], undone: [En
   // If the old menu matched the old history, the new menu matches the new one.
   proved require keeps_menu_true(@snapshot.state().menu, undone, entries, state.menu)
 
-  // Just what's undone is set aside, and only a later term has anything undone.
-  proved require state.adds_to_stranded(@snapshot.state(), undone)
+  // Just what's undone is set aside, and a stranded change goes only if the new entries have it.
+  proved require state.accounts_for(@snapshot.state(), undone, entries)
+
+  // Only a later term has anything undone.
   proved require undone.size == 0 or state.position.term > @snapshot.state().position.term
 
   // Only the manager's choice has a promotion undone.
