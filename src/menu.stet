@@ -33,7 +33,7 @@ pub fn warns_of(dish: Dish?, allergen: Str) -> Bool {
   dish is some(listed) and listed.allergens.has(allergen)
 }
 
-fn has_name(listed: [Text], name: Str) -> Bool {
+pub fn has_name(listed: [Text], name: Str) -> Bool {
   key = names.key(name)
   listed.any(other => names.key(other) == key)
 }
@@ -52,8 +52,12 @@ fn Dish.is_same_as(self, other: Dish) -> Bool {
     and @allergens.map(name => names.key(name)) == other.allergens.map(name => names.key(name))
 }
 
-fn with_warnings(take dish: Dish, allergens: [Text]) -> Dish {
+pub fn with_warnings(take dish: Dish, allergens: [Text]) -> Dish {
   claim every allergen in (old dish).allergens { result.allergens.has(allergen) }
+  claim every allergen in result.allergens {
+    (old dish).allergens.has(allergen) or allergens.has(allergen)
+  }
+
   claim every allergen in allergens {
     any warning in result.allergens { names.key(warning) == names.key(allergen) }
   }
@@ -102,6 +106,17 @@ pub fn edited(dish: Dish?, request: Edit) -> Dish? {
     }
     (:remove, some(_)) => none
   }
+}
+
+pub spec fn Change.adds_warning(self, allergen: Str) -> Bool {
+  warns_of(@after, allergen) and not warns_of(@before, allergen)
+}
+
+pub spec fn Change.only_adds_warnings(self) -> Bool {
+  @before is some(before)
+    and @after is some(after)
+    and before.price == after.price
+    and every allergen in before.allergens { after.allergens.has(allergen) }
 }
 
 pub fn Change.added_warnings(self) -> List<Text> {
