@@ -1,6 +1,7 @@
 // The entries of a log, and the positions that tell one history from another.
 import json { Json }
 import ./menu { Change, Dish, Menu, warns_of }
+import ./names
 
 // A point in one history. Two copies can each write an entry with the same number, even in the same
 // term, so every entry also gets a random id.
@@ -20,6 +21,21 @@ pub data Entry {
   // A promotion that the manager made over another copy names that copy's promotions, and may leave
   // out those that both had.
   over: List<Position> = [],
+
+  // In a recovery, the event is what it did to the primary's dish, which may be nothing, and this
+  // is the stranded change. It's behind a pointer so that other entries stay small.
+  recovers: Frozen<Original>? = none,
+} where recovers is none or is_recovery_of(event, recovers)
+
+// A change as the manager first made it. However often it's recovered, its position identifies it.
+pub data Original { position: Position, follows: Position, time: Moment, change: Change }
+
+// If a recovery is undone, its original is what's set aside, so that has to have its warnings.
+fn is_recovery_of(event: Event, recovers: Frozen<Original>?) -> Bool {
+  event is :changed(change)
+    and recovers is some(original)
+    and names.key(change.name) == names.key(original.change.name)
+    and change.added_warnings().all(allergen => original.change.added_warnings().has(allergen))
 }
 
 // The last position that two histories share, and the entries that each has after it, oldest first.
@@ -36,6 +52,20 @@ pub fn Position.next_entry(self, term: Size, stamp: Stamp, take event: Event) ->
   position = Position { number: @number + 1, term, id: stamp.id }
   Entry { position, follows: self, time: stamp.time, event }
 }
+
+// The entry that this one recovers, or else this one.
+pub fn Entry.original(self) -> Entry {
+  first = @recovers else return self
+  Entry {
+    position: first.position,
+    follows: first.follows,
+    time: first.time,
+    event: :changed(first.change),
+  }
+}
+
+// Two entries are the same change if they have the same origin.
+pub fn Entry.origin(self) -> Position { @recovers?.position else @position }
 
 pub fn Entry.comes_right_after(self, position: Position) -> Bool {
   @follows == position
@@ -63,9 +93,9 @@ pub fn needs_choice(later: [Entry], earlier: [Entry]) -> Bool {
 
 // The rest of this file defines the terms that claims use.
 
-// Whether one of the entries is this change.
+// Whether one of the entries is this change, or a recovery of it.
 pub spec fn has_change(entries: [Entry], change: Entry) -> Bool {
-  any entry in entries { entry.position == change.position }
+  any entry in entries { entry.origin() == change.origin() }
 }
 
 spec fn is_latest_promotion(entries: [Entry], at: Int) -> Bool {

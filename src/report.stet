@@ -27,8 +27,8 @@ fn change_text(change: Change) -> Text {
   what = match (change.before, change.after) {
     (none, some(dish)) => "added at {dish.price} ({warnings(dish)})"
     (some(dish), none) => "removed (was {dish.price}, {warnings(dish)})"
-    (some(before), some(after)) => differences(before, after)
-    (none, none) => panic("a change always changes something")
+    (some(before), some(after)) if before != after => differences(before, after)
+    else => "no change"
   }
 
   "{change.name}: {what}"
@@ -37,6 +37,7 @@ fn change_text(change: Change) -> Text {
 fn event_text(entry: Entry) -> Text {
   match entry.event {
     :promoted => "became the primary"
+    :changed(change) if entry.recovers is not none => "{change_text(change)} (recovered)"
     :changed(change) => change_text(change)
   }
 }

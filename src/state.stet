@@ -9,8 +9,8 @@ import ./names
 
 pub type Role = primary | replica
 
-// A change that was undone. Its number is its own, since two stranded changes may have had the same
-// number in the log.
+// A change that was undone, or whose recovery was. Its number is its own, since two stranded
+// changes may have had the same number in the log.
 pub data Stranded { number: Size, entry: Entry }
 
 pub type State {
@@ -241,7 +241,7 @@ fn State.rewind(edit self, entries: [Entry]) {
 }
 
 spec fn State.has_set_aside(self, entry: Entry) -> Bool {
-  any stranded in @stranded { stranded.entry == entry }
+  any stranded in @stranded { stranded.entry == entry.original() }
 }
 
 // Whether the stranded list is the earlier one, and then the changes that are undone, each once and
@@ -253,13 +253,13 @@ pub spec fn State.accounts_for(self, earlier: State, undone: [Entry], added: [En
     and (every kept in earlier.stranded { @stranded.has(kept) or has_change(added, kept.entry) })
     and (every i in 0..changes.size {
       has_change(added, changes[i]) or any listed in @stranded {
-        listed.number == given + i + 1 and listed.entry == changes[i]
+        listed.number == given + i + 1 and listed.entry == changes[i].original()
       }
     })
     and every listed in @stranded {
       earlier.stranded.has(listed)
         or given < listed.number <= given + changes.size
-          and listed.entry == changes[listed.number - given - 1]
+          and listed.entry == changes[listed.number - given - 1].original()
     }
 }
 
@@ -270,7 +270,7 @@ fn State.set_aside(edit self, entries: [Entry]) {
     and @stranded_ever == old @stranded_ever + changes.size
   claim every i in 0..kept { @stranded[i] == (old @stranded)[i] }
   claim every i in 0..changes.size {
-    @stranded[kept + i].entry == changes[i]
+    @stranded[kept + i].entry == changes[i].original()
       and @stranded[kept + i].number == old @stranded_ever + i + 1
   }
 
@@ -281,7 +281,7 @@ fn State.set_aside(edit self, entries: [Entry]) {
   for entry in entries {
     if entry.event is not :changed(_) { continue }
     @stranded_ever += 1
-    @stranded.push(Stranded { number: @stranded_ever, entry })
+    @stranded.push(Stranded { number: @stranded_ever, entry: entry.original() })
   }
 }
 
@@ -293,9 +293,9 @@ pub fn State.close(edit self, entries: [Entry]) -> List<Size> {
   }
 
   if @stranded.is_empty() { return [] }
-  arrived = Set.of(entries.map(entry => entry.position))
-  closed = @stranded.filter(change => arrived.has(change.entry.position))
-  @stranded.retain(change => not arrived.has(change.entry.position))
+  arrived = Set.of(entries.map(entry => entry.origin()))
+  closed = @stranded.filter(change => arrived.has(change.entry.origin()))
+  @stranded.retain(change => not arrived.has(change.entry.origin()))
   closed.map(change => change.number)
 }
 

@@ -1,4 +1,5 @@
-import ./menu { Dish }
+import ./history { Original }
+import ./menu { Change, Dish }
 
 fn stamp(id: Int) -> Stamp { Stamp { id, time: Moment.epoch() } }
 
@@ -45,4 +46,60 @@ test "an entry with the right number from another history is refused" {
 test "only a primary takes edits" {
   var replica = State {}
   expect replica.edit_dish("Soup", :add(4, []), stamp(1)) fails NotPrimary {}
+}
+
+// Logs a recovery of the entry that does just what it did.
+fn Node.recover(edit self, entry: Entry, id: Int) {
+  :changed(change) = entry.event else panic("only a change is recovered")
+  var recovery = @state.position.next_entry(@state.position.term, stamp(id), entry.event)
+  recovery.recovers = Frozen.of(Original {
+    position: entry.position,
+    follows: entry.follows,
+    time: entry.time,
+    change,
+  })
+
+  @state.apply(recovery)
+  @log.push(recovery)
+}
+
+// Takes over from the first two entries of this log, in a term above `rival_term`.
+fn successor(log: [Entry], rival_term: Size, over: [Position]) -> Node {
+  var node = Node { log: log[..2] }
+  for entry in log[..2] { node.state.apply(entry) }
+  node.log.push(node.state.promote(stamp(10 * rival_term), rival_term, over))
+  node
+}
+
+fn Node.follow(edit self, other: Node) -> Reconciled {
+  fork = Fork { shared: @log[1].position, ours: @log[2..], theirs: other.log[2..] }
+  @log = other.log
+  @state.follow(fork)
+}
+
+test "a change is closed by its recovery, and is set aside in that one's place if it's undone" {
+  var first = primary_with_satay()
+  peanut = first.log[2]
+  var second = successor(first.log, 1, [])
+  second.recover(peanut, 11)
+  expect first.follow(second)
+    == Reconciled { set_aside: [Stranded { number: 1, entry: peanut }], closed: [1] }
+  expect first.state.stranded.is_empty()
+
+  third = successor(first.log, 2, [second.log[2].position])
+  _ = first.follow(third)
+  expect first.state.stranded == [Stranded { number: 2, entry: peanut }]
+  expect first.state.menu == third.state.menu
+}
+
+test "a recovery can't be read if its original is for another dish, or lacks one of its warnings" {
+  log = primary_with_satay().log
+  var second = successor(log, 1, [])
+  second.recover(log[2], 11)
+  saved = json.encode(second.log[3])
+  expect json.try_decode<Entry>(saved) == second.log[3]
+
+  (recovery, some(original)) = saved.cut_text("recovers") else panic("it names its original")
+  altered = original.replace(each("Satay", "peanut"), "rice")
+  expect json.try_decode<Entry>("{recovery}recovers{altered}") is none
 }
