@@ -2,6 +2,7 @@
 import ./fork
 import ./history { Stamp }
 import ./menu { Edit }
+import ./recovery
 import ./report
 import ./state { Misfit, NotPrimary, Objection, State }
 import ./store
@@ -13,11 +14,15 @@ pub data Refused { reason: Text }
 pub data Unfit { damage: Text }
 
 const how_to_choose = "Choose one with `promote WINNER --over LOSER`, and ship from the winner"
-const how_to_dismiss = "Put that warning back on the menu, or use --anyway to drop it regardless"
+const how_to_join = "First `ship` from the current primary, to set aside what it doesn't have"
+
+const how_to_dismiss = "Recover it and ship it here, or use --anyway to drop it regardless"
 
 fn new_stamp() -> Stamp {
   Stamp { id: Random.below(Int.max_value()), time: Clock.now() }
 }
+
+fn not_primary(folder: Path) -> Text { "{folder} is a replica, and only a primary takes edits" }
 
 pub fn init(folder: Path) -> Text {
   writer = store.open_or_create(folder)
@@ -36,7 +41,7 @@ pub fn edit_dish(folder: Path, name: Str, request: Edit) -> Text {
   var state = copy writer.snapshot.state()
   made = state.edit_dish(name, request, new_stamp()) catch e {
     reason = match e {
-      NotPrimary(_) => "{folder} is a replica, and only a primary takes edits"
+      NotPrimary(_) => not_primary(folder)
       menu.Refusal(:no_such_dish) => "{name} isn't on the menu"
       menu.Refusal(:dish_exists) => "{name} is already on the menu"
       menu.Refusal(:no_such_warning) => "{name} has no such warning"
@@ -129,6 +134,39 @@ pub fn promote(folder: Path, over: Path?, anyway: Bool) -> Text {
   report.committed(entry)
 }
 
+pub fn recover(from: Path, primary: Path, approved: [Size]) -> Text {
+  claim before store.Writer.commit(to, _, _, _) { to.snapshot.state().role is :primary }
+
+  // The source is read under the primary's lock, so it can't get ahead by a shipment from there.
+  writer = store.open_to_write(primary)
+  source = store.open(from)
+  var state = copy writer.snapshot.state()
+  if state.role is not :primary { fail Refused { reason: not_primary(primary) } }
+  for number in approved {
+    if not source.state().has_given(number) { fail no_such_stranded(from, number) }
+  }
+
+  if not fork.find(source, writer.snapshot).ours.is_empty() {
+    fail Refused { reason: "{from} has entries that {primary} lacks. {how_to_join}" }
+  }
+
+  // Only a later term undoes a change, and the primary is in the source's term or a later one. So a
+  // recovery is always in a later term than its original, and older entries needn't be read.
+  changes = source.state().stranded
+  oldest = changes.map(change => change.entry.origin()).min_by(origin => origin.order())
+  recent = writer.snapshot.entries_from(oldest else state.position)
+
+  stamps = changes.map(_ => new_stamp())
+  done = recovery.recover_all(edit state, recent, changes, approved, stamps)
+  text = report.recovered(changes, done)
+  if not done.entries.is_empty() { writer.commit(state, done.entries) }
+  text
+}
+
+fn no_such_stranded(folder: Path, number: Size) -> Refused {
+  Refused { reason: "{folder} has no stranded change #{number}" }
+}
+
 pub fn dismiss(folder: Path, numbers: [Size], anyway: Bool) -> Text {
   // The changes that the manager names go, and all the others stay.
   claim before store.Writer.commit_in_place(to, saved) {
@@ -150,9 +188,7 @@ pub fn dismiss(folder: Path, numbers: [Size], anyway: Bool) -> Text {
       state.stranded.has(change) == not numbers[..at].has(change.number)
     }
 
-    state.dismiss(number) catch _ {
-      fail Refused { reason: "{folder} has no stranded change #{number}" }
-    }
+    state.dismiss(number) catch _ { fail no_such_stranded(folder, number) }
   }
 
   if not anyway {

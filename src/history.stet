@@ -67,6 +67,9 @@ pub fn Entry.original(self) -> Entry {
 // Two entries are the same change if they have the same origin.
 pub fn Entry.origin(self) -> Position { @recovers?.position else @position }
 
+// A history's entries are in this order.
+pub fn Position.order(self) -> (Size, Size) { (@term, @number) }
+
 pub fn Entry.comes_right_after(self, position: Position) -> Bool {
   @follows == position
     and @position.number - 1 == position.number

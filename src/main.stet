@@ -50,6 +50,8 @@ type Command =
   | log(dir: cli.File)  // print a copy's history
   | stranded(dir: cli.File)  // print the changes that a copy undid and set aside
   // drop stranded changes that you've dealt with
+  // redo FROM's stranded changes on PRIMARY
+  | recover(from: cli.File, primary: cli.File, Approvals)
   | dismiss(dir: cli.File, numbers: Numbers, Dismissal)
   | check(dir: cli.File)  // replay a copy's whole log, and compare that with its menu
 
@@ -58,11 +60,16 @@ data Promotion {
   anyway: Bool,     // don't check DIR for damage first, as no healthy copy is left
 }
 
+data Approvals {
+  numbers: List<Size>,  // let this change replace a newer price, or take off a warning or a dish
+}
+
 data Dismissal {
   anyway: Bool,  // drop a change even if it still shows as "may contain"
 }
 
 Command is cli.Cli
+Approvals is cli.Cli { numbers as "--approve NUMBER" }
 Dismissal is cli.Cli
 Promotion is cli.Cli { over as "--over OTHER" }
 
@@ -96,6 +103,8 @@ fn run(command: Command) -> Text {
       commands.promote(dir.path(), promotion.over?.path(), promotion.anyway)
     :menu(dir) => commands.show_menu(dir.path())
     :stranded(dir) => commands.show_stranded(dir.path())
+    :recover(from, primary, approvals) =>
+      commands.recover(from.path(), primary.path(), approvals.numbers)
     :dismiss(dir, numbers, dismissal) => commands.dismiss(dir.path(), numbers, dismissal.anyway)
     :check(dir) => commands.check(dir.path())
     :log(dir) => commands.show_log(dir.path())

@@ -252,7 +252,7 @@ test "a change that still shows as may contain isn't dismissed, and nor are thos
     before = files_of("a")
     command = each("dismiss a 1", "dismiss a 2 1")
     reason = "#1 still shows that Satay may contain peanut. "
-      + "Put that warning back on the menu, or use --anyway to drop it regardless"
+      + "Recover it and ship it here, or use --anyway to drop it regardless"
     expect_refusal(command, reason)
     expect_refusal("dismiss a 1 3 --anyway", "a has no stranded change #3")
     expect files_of("a") == before

@@ -6,6 +6,7 @@ import ./scene { ok, run_all }
 with scenarios
 
 const older_files = embed "older_copies/"
+const failover_files = embed "older_failover/"
 
 fn with_older_copies(story: fn()) {
   scenarios.run(main.main, autostart: false, () => {
@@ -14,11 +15,16 @@ fn with_older_copies(story: fn()) {
   })
 }
 
+fn every_file() -> List<Text?> {
+  older_files.map(((path, _)) => read_file(path))
+    + failover_files.map(((path, _)) => read_file(path))
+}
+
 fn expect_failure(command: Str, exit_code: Int, word: Str) {
-  before = older_files.map(((path, _)) => read_file(path))
+  before = every_file()
   outcome = run_command(command)
   expect outcome.exit_code == exit_code and outcome.stdout == "" and outcome.stderr.contains(word)
-  expect older_files.map(((path, _)) => read_file(path)) == before
+  expect every_file() == before
 }
 
 // bar is a primary in term 3, and patio is one in term 2.
@@ -65,5 +71,72 @@ test "a saved warning with a comma still shows and ships, and its dish takes oth
     write_file("till/log", log.replace("Satax", "Satay"))
     run_all(["promote till", "warn till Tart egg", "ship till new"])
     expect ok("menu new").lines()[2] == "Tart   3.00  contains egg, milk, egg"
+  })
+}
+
+// office has set seven changes aside to follow till. bar received the first two, and hasn't heard
+// of till. patio took over from till later, and till hasn't heard of that.
+test "an older copy's stranded changes are recovered, closed, and set aside again" {
+  scenarios.run(main.main, autostart: false, () => {
+    for (path, contents) in failover_files { write_file(path, contents) }
+    expect_failure("recover bar till", 1, "ship")
+    expect ok("recover office till") == """
+      #1 position 9, term 2: Satay: warning added: peanut (recovered)
+      #2 held: Tart: price 5.00 -> 6.00 (the price is now 5.50)
+      #3 held: Tart: warning taken off: milk (needs approval)
+      #4 position 10, term 2: Soup: no change (recovered)
+      #5 held: Cake: warning added: almond (not on the menu)
+      #6 position 11, term 2: Rice: added at 2.00 (no warnings) (recovered)
+      #7 position 12, term 2: Satay: price 8.50 -> 9.00 (recovered)
+      4 recovered, 3 held
+
+      """
+    expect ok("recover office till --approve 2 --approve 5") == """
+      #1 already recovered
+      #2 position 13, term 2: Tart: price 5.50 -> 6.00 (recovered)
+      #3 held: Tart: warning taken off: milk (needs approval)
+      #4 already recovered
+      #5 held: Cake: warning added: almond (not on the menu)
+      #6 already recovered
+      #7 already recovered
+      1 recovered, 2 held
+
+      """
+    expect ok("ship till office") == """
+      closed 5 stranded changes: #1, #2, #4, #6, #7
+      shipped 5 entries: office is a replica at position 13, term 2
+
+      """
+    expect_failure("dismiss office 3 5", 1, "--anyway")
+    expect ok("menu office") == """
+      replica at position 13, term 2
+      Rice   2.00  no warnings
+      Satay  9.00  contains soy, peanut
+      Soup   4.50  contains celery
+      Tart   6.00  contains egg, milk
+      ! 2 stranded changes for the manager to read
+      ! Cake may contain almond: that warning was set aside (#5)
+
+      """
+    expect ok("ship till bar") == """
+      the histories parted after position 4, term 1
+      undid and set aside 2 stranded changes:
+      #1 2027-01-06T06:30:45.663Z position 5, term 1: Satay: warning added: peanut
+      #2 2027-01-06T06:30:45.665Z position 6, term 1: Tart: price 5.00 -> 6.00
+      closed 2 stranded changes: #1, #2
+      shipped 9 entries: bar is a replica at position 13, term 2
+
+      """
+    expect ok("ship patio office") == """
+      the histories parted after position 8, term 2
+      undid and set aside 5 stranded changes:
+      #8 2027-01-06T06:30:45.663Z position 5, term 1: Satay: warning added: peanut
+      #9 2027-01-06T06:30:45.671Z position 8, term 1: soup: added at 4.00 (contains celery)
+      #10 2027-01-06T06:30:45.674Z position 10, term 1: Rice: added at 2.00 (no warnings)
+      #11 2027-01-06T06:30:45.676Z position 11, term 1: Satay: price 8.50 -> 9.00
+      #12 2027-01-06T06:30:45.665Z position 6, term 1: Tart: price 5.00 -> 6.00
+      shipped 1 entry: office is a replica at position 9, term 3
+
+      """
   })
 }

@@ -1,8 +1,70 @@
-// Decides what becomes of a stranded change when it's recovered onto a primary.
+// Recovers stranded changes onto a primary. Nothing here uses a file.
+import ./history { Entry, Original, Position, Stamp, gives_menu, has_change, lead }
 import ./menu { Change, Dish, Price, mentions, warns_of, with_warnings }
+import ./state { Misfit, State, Stranded }
 
 // Why a change stays stranded.
 pub type Hold = not_listed | repriced(Price) | needs_approval
+
+pub type Outcome = skipped | held(Change, Hold) | recovered(Entry)
+
+// There's an outcome for each stranded change, and an entry for each one that was recovered.
+pub data Recovery { outcomes: List<Outcome>, entries: List<Entry> }
+
+// Goes through the changes in order, with a stamp for each. `history` has to have every entry of
+// the primary's history that may be one of them or its recovery.
+pub fn recover_all(
+  edit state: State,
+  history: [Entry],
+  changes: [Stranded],
+  approved: [Size],
+  stamps: [Stamp],
+) -> Recovery {
+  require stamps.size == changes.size
+
+  var known = Set.of(history.map(entry => entry.origin()))
+  var outcomes = List<Outcome>(), entries = List<Entry>()
+  for at, stranded in changes {
+    if known.has(stranded.entry.origin()) {
+      outcomes.push(:skipped)
+      continue
+    }
+
+    original = original_of(stranded.entry)
+    entry = recovery_of(
+      state,
+      original,
+      approved.has(stranded.number),
+      stamps[at],
+    ) catch Hold(hold) {
+      outcomes.push(:held(original.change, hold))
+      continue
+    }
+
+    state.apply(entry)
+    known.add(entry.origin())
+    outcomes.push(:recovered(entry))
+    entries.push(entry)
+  }
+
+  _ = state.close(entries)
+  Recovery { outcomes, entries }
+}
+
+fn original_of(stranded: Entry) -> Original {
+  Entry { position, follows, time, event, .. } = stranded.original()
+  :changed(change) = event else fail Misfit { number: position.number }
+  Original { position, follows, time, change }
+}
+
+// Makes the entry that would come next, if the change isn't held.
+fn recovery_of(state: State, original: Original, is_approved: Bool, stamp: Stamp) -> Entry {
+  name = state.menu.spelling_of(original.change.name)
+  before = state.menu.dish(name)
+  change = Change { name, before, after: recovered(before, original.change, is_approved) }
+  entry = state.position.next_entry(state.position.term, stamp, :changed(change))
+  Entry { ..entry, recovers: Frozen.of(original) }
+}
 
 // Returns the primary's dish as recovering the change leaves it, which may be just as it was.
 pub fn recovered(dish: Dish?, change: Change, is_approved: Bool) -> Dish? {

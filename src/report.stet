@@ -4,6 +4,7 @@ import unicode
 import ./history { Entry, Fork, Position }
 import ./menu { Change, Dish }
 import ./names
+import ./recovery { Hold, Outcome, Recovery }
 import ./state { MissingWarning, Reconciled, State, Stranded }
 
 fn listed(allergens: [Text]) -> Text { allergens.join(", ") }
@@ -76,6 +77,32 @@ pub fn shipped(target: Str, fork: Fork, reconciled: Reconciled, position: Positi
 
   count = fork.theirs.size.with_noun("entry", "entries")
   text + "shipped {count}: {target} is a replica at {position_text(position)}\n"
+}
+
+fn hold_text(hold: Hold) -> Text {
+  match hold {
+    :not_listed => "not on the menu"
+    :repriced(price) => "the price is now {price}"
+    :needs_approval => "needs approval"
+  }
+}
+
+fn outcome_line(outcome: Outcome) -> Text {
+  match outcome {
+    :skipped => "already recovered\n"
+    :held(change, hold) => "held: {change_text(change)} ({hold_text(hold)})\n"
+    :recovered(entry) => committed(entry)
+  }
+}
+
+pub fn recovered(changes: [Stranded], recovery: Recovery) -> Text {
+  var text = ""
+  for at, change in changes {
+    text.add("#{change.number} {outcome_line(recovery.outcomes[at])}")
+  }
+
+  held = recovery.outcomes.count(outcome => outcome is :held(_, _))
+  text + "{recovery.entries.size} recovered, {held} held\n"
 }
 
 pub fn stranded_count(count: Int) -> Text { count.with_noun("stranded change", "stranded changes") }

@@ -65,6 +65,9 @@ pub fn State.new() -> State { State {} }
 
 pub fn State.is_empty(self) -> Bool { @position.number == 0 }
 
+// Whether a stranded change has ever had this number, even if it's no longer listed.
+pub fn State.has_given(self, number: Size) -> Bool { 1 <= number <= @stranded_ever }
+
 spec fn State.warns(self, name: Str, allergen: Str) -> Bool { warns_of(@menu.dish(name), allergen) }
 
 // Like `warns`, however the menu spells the dish and the allergen.
@@ -417,7 +420,7 @@ pub fn State.dismiss(edit self, number: Size) {
   claim @stranded.size >= old @stranded.size - 1
 
   proof number_is_unique(@stranded, number)
-  if not (1 <= number <= @stranded_ever) { fail NoSuchStranded { number } }
+  if not @has_given(number) { fail NoSuchStranded { number } }
   @stranded.retain(change => change.number != number)
 }
 

@@ -78,6 +78,17 @@ pub fn Snapshot.entries(self) -> List<Entry> {
   entries
 }
 
+// Like `entries`, but it leaves out those of earlier terms, and the earlier ones of this term.
+pub fn Snapshot.entries_from(self, first: Position) -> List<Entry> {
+  var cursor = @cursor(), entries = List<Entry>()
+  while cursor.position.order() >= first.order() and cursor.step_back() is some(entry) {
+    entries.push(entry)
+  }
+
+  entries.reverse()
+  entries
+}
+
 // Like `entries`, but if the history is damaged, it has only those after the last damaged one.
 pub fn Snapshot.entries_since_damage(self) -> List<Entry> {
   var cursor = @cursor(), entries = List<Entry>()
