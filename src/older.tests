@@ -7,6 +7,7 @@ with scenarios
 
 const older_files = embed "older_copies/"
 const failover_files = embed "older_failover/"
+const returned_files = embed "older_return/"
 
 fn with_older_copies(story: fn()) {
   scenarios.run(main.main, autostart: false, () => {
@@ -138,5 +139,21 @@ test "an older copy's stranded changes are recovered, closed, and set aside agai
       shipped 1 entry: office is a replica at position 9, term 3
 
       """
+  })
+}
+
+// a's warning was set aside, came back with c's history, and was left on a's list as #1.
+test "a change that an older build brought back is skipped, and is one change if it's listed twice" {
+  scenarios.run(main.main, autostart: false, () => {
+    for (path, contents) in returned_files { write_file(path, contents) }
+    expect ok("recover a c") == "#1 already recovered\n0 recovered, 0 held\n"
+
+    run_all(["promote b --over c", "ship b a"])
+    expect ok("recover a b").lines() == [
+      "#1 position 5, term 4: Satay: warning added: peanut (recovered)",
+      "#2 already recovered",
+      "1 recovered, 0 held",
+    ]
+    expect ok("ship b a").starts_with("closed 2 stranded changes: #1, #2\n")
   })
 }

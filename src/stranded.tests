@@ -1,0 +1,134 @@
+// Recovering stranded changes, from the command line.
+import server/scenarios { CommandResult, read_file, run_command, write_file }
+import ./main
+import ./scene { expect_refusal, files_of, ok, run_all, untimed }
+
+with scenarios
+
+// b has taken over from a. Both a and its terminal c have set aside these edits of a's.
+fn with_stranded(edits: [Str], story: fn()) {
+  scenarios.run(main.main, autostart: false, () => {
+    run_all(["init a", "add a Satay 8.50 soy", "add a Tart 5 egg", "ship a b"])
+    run_all(edits)
+    run_all(["ship a c", "promote b", "ship b a", "ship b c"])
+    story()
+  })
+}
+
+test "a recovered warning reaches every terminal, and the log words it as recover did" {
+  with_stranded(["warn a Satay peanut"], () => {
+    before = files_of("a")
+    line = "position 5, term 2: Satay: warning added: peanut (recovered)"
+    expect ok("recover a b") == "#1 {line}\n1 recovered, 0 held\n"
+    expect untimed(ok("log b")).last() == line and files_of("a") == before
+
+    expect ok("ship b a")
+      == "closed 1 stranded change: #1\nshipped 1 entry: a is a replica at position 5, term 2\n"
+    _ = ok("ship a new")
+    expect ok("menu new").contains("contains soy, peanut") and ok("menu a") == ok("menu new")
+    expect ok("recover a b --approve 1") == "0 recovered, 0 held\n"
+  })
+}
+
+test "a refused recover changes nothing, and nor does one that only holds changes" {
+  with_stranded(["warn a Satay peanut", "remove a Tart"], () => {
+    _ = ok("init other")
+    before = files_of("a") + files_of("b") + files_of("c")
+    expect_refusal("recover a c", "c is a replica, and only a primary takes edits")
+    expect_refusal("recover a b --approve 2 --approve 3", "a has no stranded change #3")
+    expect_refusal("recover a b --approve 0", "a has no stranded change #0")
+    expect_refusal("recover typo b", "typo has no menu")
+    expect_refusal("recover a typo", "typo has no menu")
+    reason = "other has entries that b lacks. "
+      + "First `ship` from the current primary, to set aside what it doesn't have"
+    expect_refusal("recover other b", reason)
+    expect files_of("a") + files_of("b") + files_of("c") == before
+
+    _ = ok("dismiss a 1 --anyway")
+    recovered_from = files_of("b")
+    expect ok("recover a b --approve 1")
+      == "#2 held: Tart: removed (was 5.00, contains egg) (needs approval)\n0 recovered, 1 held\n"
+    expect files_of("b") == recovered_from
+  })
+}
+
+test "each change meets the primary as the earlier ones left it" {
+  with_stranded(["add a Rice 2", "price a Rice 3", "warn a Rice soy", "remove a Rice"], () => {
+    expect ok("recover a b --approve 4").lines() == [
+      "#1 position 5, term 2: Rice: added at 2.00 (no warnings) (recovered)",
+      "#2 position 6, term 2: Rice: price 2.00 -> 3.00 (recovered)",
+      "#3 position 7, term 2: Rice: warning added: soy (recovered)",
+      "#4 position 8, term 2: Rice: removed (was 3.00, contains soy) (recovered)",
+      "4 recovered, 0 held",
+    ]
+    expect ok("check b") == "the menu matches the log at position 8, term 2\n"
+  })
+}
+
+test "a held change is judged afresh, and a recovery says only what it did" {
+  with_stranded(["warn a Satay peanut egg", "remove a Tart"], () => {
+    run_all(["remove b Satay", "remove b Tart"])
+    expect ok("recover a b").lines() == [
+      "#1 held: Satay: warning added: peanut, egg (not on the menu)",
+      "#2 position 7, term 2: Tart: no change (recovered)",
+      "1 recovered, 1 held",
+    ]
+
+    _ = ok("add b SATAY 9 Egg")
+    expect ok("recover a b").lines() == [
+      "#1 position 9, term 2: SATAY: warning added: peanut (recovered)",
+      "#2 already recovered",
+      "1 recovered, 0 held",
+    ]
+  })
+}
+
+test "a change isn't recovered again from another copy, even after its warning was taken off" {
+  with_stranded(["warn a Satay peanut"], () => {
+    run_all(["recover a b", "unwarn b Satay peanut"])
+    expect ok("recover c b") == "#1 already recovered\n0 recovered, 0 held\n"
+  })
+}
+
+test "a primary closes its own stranded changes at once, wherever they're recovered from" {
+  with_stranded(["warn a Satay peanut", "remove a Tart"], () => {
+    _ = ok("promote a")
+    expect ok("recover {each("a", "c")} a").lines() == [
+      "#1 position 6, term 3: Satay: warning added: peanut (recovered)",
+      "#2 held: Tart: removed (was 5.00, contains egg) (needs approval)",
+      "1 recovered, 1 held",
+    ]
+    expect untimed(ok("stranded a"))
+      == ["#2 position 5, term 1: Tart: removed (was 5.00, contains egg)"]
+    expect ok("stranded c").lines().size == 2
+  })
+}
+
+test "a copy that only ever had a recovery sets the original aside, and it can be recovered again" {
+  with_stranded(["warn a Satay peanut"], () => {
+    original = ok("stranded a")
+    if each(false, true) { _ = ok("warn b Satay peanut") }  // The recovery then changes nothing.
+    run_all(["ship b a", "recover a b", "promote a", "ship a b"])
+    expect ok("stranded b") == original
+
+    expect ok("recover b a").ends_with("1 recovered, 0 held\n")
+    expect ok("stranded a") == "no stranded changes\n" and ok("menu a").contains("soy, peanut")
+    expect ok("ship a b").starts_with("closed 1 stranded change: #1\n")
+  })
+}
+
+test "recover reports damage that may hide a recovery, and isn't stopped by older damage" {
+  with_stranded(["warn a Satay peanut"], () => {
+    run_all(["recover a b", "price b Satay 9"])
+    log = read_file("b/log") else panic("a copy has a log")
+    write_file("b/log", log.replace(`"name":"Tart","after"`, `"name":"Tarx","after"`))
+    expect run_command("check b").exit_code == 3
+    expect ok("recover c b") == "#1 already recovered\n0 recovered, 0 held\n"
+
+    write_file("b/log", log.replace("recovers", "recoverx"))
+    before = files_of("b")
+    stderr = "menulog: b is damaged: entry 5 of its log can't be read\n"
+    expect run_command("recover c b") == CommandResult { exit_code: 3, stderr }
+    expect files_of("b") == before
+  })
+}
