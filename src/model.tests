@@ -18,28 +18,37 @@ type Case = lower | upper
 
 data Act { food: Food, case: Case, action: Action }
 
+// Which of a copy's numbers the manager approves.
+type Approval = nothing | odd | everything | unknown
+
 type Step =
   | act(Folder, Act)
   | ship(Folder, Folder)
   | promote(Folder, over: Folder?)
+  | recover(from: Folder, Folder, Approval)
   | dismiss_oldest(Folder, anyway: Bool)
   | dismiss_newest(Folder, anyway: Bool)
 
 // Each record has the serial number of the step that made it, which is also the price that it sets.
 // One with no act is a promotion, and `over` has the whole history of the copy that it was made
 // over.
-data Record { serial: Int, term: Int, act: Act?, over: List<Int> = [] }
+data Record { serial: Int, term: Int, act: Act?, over: List<Int> = [], recovery: Recovery? = none }
 data Served { name: Text, price: Int, allergens: List<Allergen> = [] }
 
-// The dish is as it was spelled then, and `warnings` are those that it didn't have before.
-data SetAside {
-  number: Int,
+// A change as it was first made. The dish is as it was spelled then, and `warnings` are those that
+// it didn't have before.
+data Made {
   serial: Int,
-  line: Text,
-  food: Food,
-  name: Text,
+  place: Text,
+  what: Text,
+  act: Act,
+  before: Served,
+  after: Served,
   warnings: List<Allergen>,
 }
+
+data Recovery { made: Made, leaves: Served? }
+data SetAside { number: Int, made: Made }
 
 data Site {
   is_primary: Bool = false,
@@ -52,7 +61,9 @@ fn Site.term(self) -> Int { @history[@history.size - 1].term }
 
 fn Site.promotions(self) -> List<Record> { @history.filter(record => record.act is none) }
 
-fn Site.has_change(self, serial: Int) -> Bool { @history.any(record => record.serial == serial) }
+fn Site.has_change(self, made: Made) -> Bool {
+  @history.any(record => record.serial == made.serial or record.recovery?.made == made)
+}
 
 fn Site.is_rival_of(self, other: Site) -> Bool {
   @promotions().any(record => not other.history.has(record))
@@ -81,6 +92,11 @@ fn served(history: [Record], food: Food) -> Served? {
   for record in history {
     act = record.act else continue
     if act.food != food { continue }
+    if record.recovery is some(recovery) {
+      found = recovery.leaves
+      continue
+    }
+
     var dish = found else Served { name: act.case.typed(food.name), price: record.serial }
     if act.action is :price { dish.price = record.serial }
     if act.action is :unwarn(allergen) { dish.allergens.retain(other => other != allergen) }
@@ -100,7 +116,10 @@ fn Served.warnings(self) -> Text {
 }
 
 // What the manager should get to read about the last record of this history.
-fn set_aside(history: [Record], act: Act, number: Int) -> SetAside {
+fn made_last(history: [Record], act: Act) -> Made {
+  last = history[history.size - 1]
+  if last.recovery is some(recovery) { return recovery.made }
+
   before = served(history[..history.size - 1], act.food) else Served { name: "", price: 0 }
   after = served(history, act.food) else before
   warnings = after.allergens.filter(allergen => not before.allergens.has(allergen))
@@ -112,16 +131,8 @@ fn set_aside(history: [Record], act: Act, number: Int) -> SetAside {
     :remove => "removed (was {before.price}.00, {before.warnings()})"
   }
 
-  place = "position {history.size}, term {history[history.size - 1].term}"
-  line = "#{number} {place}: {after.name}: {what}"
-  SetAside {
-    number,
-    serial: history[history.size - 1].serial,
-    line,
-    food: act.food,
-    name: after.name,
-    warnings,
-  }
+  place = "position {history.size}, term {last.term}"
+  Made { serial: last.serial, place, what: "{after.name}: {what}", act, before, after, warnings }
 }
 
 fn Site.warns(self, food: Food, allergen: Allergen) -> Bool {
@@ -141,22 +152,120 @@ fn Site.act(edit self, act: Act, serial: Int) -> Bool {
   true
 }
 
-fn Site.receive(edit self, source: Site) -> Bool {
-  if source.history == @history { return true }
+// Returns the numbers that it closes, or none if it's refused.
+fn Site.receive(edit self, source: Site) -> List<Int>? {
+  if source.history == @history { return [] }
   is_only_behind = @history.all(record => source.history.has(record))
   wins = if @is_rival_of(source) { source.was_chosen_over(self) } else { source.term() > @term() }
-  if not is_only_behind and not wins { return false }
+  if not is_only_behind and not wins { return none }
 
   for index, record in copy @history {
     act = record.act else continue
     if source.history.has(record) { continue }
     @set_aside_ever += 1
-    @set_aside.push(set_aside(@history[..index + 1], act, @set_aside_ever))
+    @set_aside.push(SetAside {
+      number: @set_aside_ever,
+      made: made_last(@history[..index + 1], act),
+    })
   }
 
   (@history, @is_primary) = (source.history, false)
-  @set_aside.retain(change => not source.has_change(change.serial))
-  true
+  @close()
+}
+
+fn Site.close(edit self) -> List<Int> {
+  closed = @set_aside.filter(change => @has_change(change.made))
+  @set_aside.retain(change => not closed.has(change))
+  closed.map(change => change.number)
+}
+
+type Verdict = does(Text, leaves: Served?) | held(Text)
+
+// Rules 2 to 7 of the ticket, in its order.
+fn verdict(made: Made, found: Served?, is_approved: Bool) -> Verdict {
+  action = made.act.action
+  if action is :add(_) and found is none { return :does(made.what, made.after) }
+  var dish = found else {
+    return if action is :remove {
+      :does("{made.after.name}: no change", none)
+    } else {
+      :held("not on the menu")
+    }
+  }
+
+  missing = made.warnings.filter(allergen => not dish.allergens.has(allergen))
+  is_done = match action {
+    :add(_) | :warn(_, _) => missing.is_empty()
+    :price => dish.price == made.after.price
+    :unwarn(allergen) => not dish.allergens.has(allergen)
+    :remove => false
+  }
+
+  if is_done { return :does("{dish.name}: no change", dish) }
+  match action {
+    :add(_) | :warn(_, _) => {
+      dish.allergens.extend(missing)
+      :does("{dish.name}: warning added: {listed(missing)}", dish)
+    }
+    :price if dish.price == made.before.price or is_approved => {
+      what = "{dish.name}: price {dish.price}.00 -> {made.after.price}.00"
+      :does(what, Served { ..dish, price: made.after.price })
+    }
+    :price => :held("the price is now {dish.price}.00")
+    :unwarn(allergen) if is_approved => {
+      dish.allergens.retain(other => other != allergen)
+      :does("{dish.name}: warning taken off: {allergen.name}", dish)
+    }
+    :remove if is_approved =>
+      :does("{dish.name}: removed (was {dish.price}.00, {dish.warnings()})", none)
+    :unwarn(_) | :remove => :held("needs approval")
+  }
+}
+
+// Returns the lines that it prints, or none if it's refused.
+fn Site.recover(edit self, from: Site, approved: [Int], serial: Int) -> List<Text>? {
+  if not @is_primary or approved.any(number => number > from.set_aside_ever) { return none }
+  if from.history.any(record => not @history.has(record)) { return none }
+
+  var lines = List<Text>(), recovered = 0, held = 0
+  for change in from.set_aside {
+    SetAside { number, made } = change
+    if @has_change(made) {
+      lines.push("#{number} already recovered")
+      continue
+    }
+
+    match verdict(made, @served(made.act.food), approved.has(number)) {
+      :held(why) => {
+        held += 1
+        lines.push("#{number} held: {made.what} ({why})")
+      }
+      :does(what, leaves) => {
+        recovered += 1
+        @history.push(Record {
+          serial,
+          term: @term(),
+          act: made.act,
+          recovery: Recovery { made, leaves },
+        })
+
+        lines.push("#{number} position {@history.size}, term {@term()}: {what} (recovered)")
+      }
+    }
+  }
+
+  _ = @close()
+  lines + ["{recovered} recovered, {held} held"]
+}
+
+fn Site.numbers_for(self, approval: Approval) -> List<Int> {
+  given = List.filled_by(@set_aside_ever, index => index + 1)
+  match approval {
+    :nothing => []
+    :odd => given.filter(number => number % 2 == 1)
+    :everything => given
+    :unknown => given + [@set_aside_ever + 1]
+  }
 }
 
 fn Site.promote(edit self, loser: Site?, serial: Int) {
@@ -170,8 +279,8 @@ fn Site.promote(edit self, loser: Site?, serial: Int) {
 }
 
 fn Site.dismiss(edit self, at: Int, anyway: Bool) -> Bool {
-  change = @set_aside.get(at) else return false
-  is_shown = change.warnings.any(allergen => not @warns(change.food, allergen))
+  made = @set_aside.get(at)?.made else return false
+  is_shown = made.warnings.any(allergen => not @warns(made.act.food, allergen))
   if is_shown and not anyway { return false }
 
   _ = @set_aside.remove(at)
@@ -192,9 +301,9 @@ fn Site.expected_menu(self) -> List<Text> {
   }
 
   for change in @set_aside {
-    for allergen in change.warnings {
-      if @warns(change.food, allergen) { continue }
-      warning = "{change.name} may contain {allergen.name}"
+    for allergen in change.made.warnings {
+      if @warns(change.made.act.food, allergen) { continue }
+      warning = "{change.made.after.name} may contain {allergen.name}"
       lines.push("! {warning}: that warning was set aside (#{change.number})")
     }
   }
@@ -207,7 +316,8 @@ fn expect_match(folder: Folder, site: Site) {
   expect shown == site.expected_menu()
 
   if site.set_aside.is_empty() { return }
-  expect untimed(ok("stranded {folder.name}")) == site.set_aside.map(change => change.line)
+  lines = site.set_aside.map(change => "#{change.number} {change.made.place}: {change.made.what}")
+  expect untimed(ok("stranded {folder.name}")) == lines
 }
 
 fn act_command(folder: Folder, act: Act, serial: Int) -> Text {
@@ -222,42 +332,75 @@ fn act_command(folder: Folder, act: Act, serial: Int) -> Text {
   }
 }
 
-// Takes the step in the model. Returns its command, whether that's allowed, and the copy it's for.
-fn take_step(edit sites: List<Site>, step: Step, serial: Int) -> (Text, Bool, Folder) {
+// Runs the command, and returns the lines that it prints.
+fn run(command: Str, is_allowed: Bool) -> List<Text> {
+  outcome = run_command(command)
+  expect outcome.exit_code == if is_allowed { 0 } else { 1 }
+  untimed(outcome.stdout)
+}
+
+fn expect_closing(lines: [Text], closed: [Int]) {
+  expect lines.count(line => line.starts_with("closed")) == min(closed.size, 1)
+  if closed.is_empty() { return }
+
+  count = closed.size.with_noun("stranded change", "stranded changes")
+  expect lines[lines.size - 2] == "closed {count}: {closed.map(number => "#{number}").join(", ")}"
+}
+
+// Takes the step in both the model and the program, and returns the copy that it's for.
+fn take_step(edit sites: List<Site>, step: Step, serial: Int) -> Folder {
   match step {
     :act(folder, act) => {
-      is_allowed = sites[Int(folder)].act(act, serial)
-      (act_command(folder, act, serial), is_allowed, folder)
+      _ = run(act_command(folder, act, serial), sites[Int(folder)].act(act, serial))
+      folder
     }
     :ship(from, to) => {
       source = sites[Int(from)]
-      ("ship {from.name} {to.name}", sites[Int(to)].receive(source), to)
+      closed = sites[Int(to)].receive(source)
+      expect_closing(run("ship {from.name} {to.name}", closed is not none), closed else [])
+      to
     }
     :promote(folder, over) => {
       loser = over.map(other => sites[Int(other)])
       sites[Int(folder)].promote(loser, serial)
       option = over.map(other => " --over {other.name}") else ""
-      ("promote {folder.name}{option}", true, folder)
+      _ = run("promote {folder.name}{option}", true)
+      folder
+    }
+    :recover(from, folder, approval) => {
+      source = sites[Int(from)]
+      approved = source.numbers_for(approval)
+      lines = sites[Int(folder)].recover(source, approved, serial)
+      options = approved.map(number => " --approve {number}").join("")
+      expect run("recover {from.name} {folder.name}{options}", lines is not none) == (lines else [])
+      folder
     }
     :dismiss_oldest(folder, anyway) | :dismiss_newest(folder, anyway) => {
       edit site = sites[Int(folder)]
       at = if step is :dismiss_oldest(_, _) { 0 } else { site.set_aside.size - 1 }
       number = site.set_aside.get(at)?.number else site.set_aside_ever + 1
       option = if anyway { " --anyway" } else { "" }
-      ("dismiss {folder.name} {number}{option}", site.dismiss(at, anyway), folder)
+      _ = run("dismiss {folder.name} {number}{option}", site.dismiss(at, anyway))
+      folder
     }
   }
 }
 
-// Returns how many changes were set aside along the way.
-fn compare(steps: [Step]) -> Int {
-  var sites: List<Site> = [Site { is_primary: true }, Site {}, Site {}]
+// How much a run has tried.
+data Tally { set_aside: Int, recoveries_undone: Int }
+
+fn Site.recoveries(self) -> List<Record> { @history.filter(record => record.recovery is not none) }
+
+fn compare(steps: [Step]) -> Tally {
+  var sites: List<Site> = [Site { is_primary: true }, Site {}, Site {}], recoveries_undone = 0
   scenarios.run(main.main, autostart: false, () => {
     for command in ["init a", "ship a b", "ship a c"] { _ = ok(command) }
     for index, step in steps {
-      (command, is_allowed, folder) = take_step(edit sites, step, index + 1)
-      expect run_command(command).exit_code == if is_allowed { 0 } else { 1 }
-      expect_match(folder, sites[Int(folder)])
+      recoveries = sites.map(site => site.recoveries())
+      folder = take_step(edit sites, step, index + 1)
+      site = sites[Int(folder)]
+      expect_match(folder, site)
+      recoveries_undone += recoveries[Int(folder)].count(record => not site.history.has(record))
     }
 
     for folder in Folder.all {
@@ -266,7 +409,7 @@ fn compare(steps: [Step]) -> Int {
     }
   })
 
-  sites.sum(site => site.set_aside_ever)
+  Tally { set_aside: sites.sum(site => site.set_aside_ever), recoveries_undone }
 }
 
 test "any commands match the model" (steps: List<Step>) {
@@ -286,7 +429,7 @@ test "warnings given together, to a dish that's now spelled another way, match t
     :act(:b, Act { food: :curry, case: :upper, action: :remove }),
     :ship(:b, :a),
   ]
-  expect compare(steps) == 2
+  expect compare(steps).set_aside == 2
 }
 
 fn random_allergen(edit rng: random.Rng) -> Allergen { Allergen.all[rng.below(3)] }
@@ -328,5 +471,27 @@ test "long runs with many failovers match the model" {
   set_time_limit(120s)
   var rng = random.new(u64(each(0..8)))
   steps = List.filled_by(300, _ => random_step(edit rng))
-  expect compare(steps) >= 10
+  expect compare(steps).set_aside >= 10
+}
+
+// Mostly a failover after which the new primary recovers, or else a few steps of any other kind.
+fn random_episode(edit rng: random.Rng) -> List<Step> {
+  (winner, loser) = (Folder.all[rng.below(3)], Folder.all[rng.below(3)])
+  var steps = List.filled_by(4, _ => random_step(edit rng))
+  if rng.below(3) > 0 {
+    steps.extend([:promote(winner, loser), :ship(winner, loser)])
+  }
+
+  for _ in 0..rng.below(3) {
+    steps.push(:recover(Folder.all[rng.below(3)], winner, Approval.all[rng.below(4)]))
+  }
+
+  steps
+}
+
+test "long runs in which recoveries are made and undone match the model" {
+  set_time_limit(120s)
+  var rng = random.new(u64(each(0..8)))
+  steps = List.filled_by(50, _ => random_episode(edit rng)).flat_map(episode => episode)
+  expect compare(steps).recoveries_undone >= 5
 }
