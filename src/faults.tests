@@ -2,7 +2,7 @@
 import tasks
 import server/scenarios { check_all_or_nothing, check_concurrent, power_loss, run_command }
 import ./main
-import ./scene { ok, untimed }
+import ./scene { ok, run_all, untimed }
 
 with scenarios
 
@@ -232,4 +232,76 @@ test "managers and shippers who all work at once lose no warning" {
     expect ["egg", "fish", "milk"].all(allergen => ok("menu a").contains(allergen))
     expect ok("stranded a").lines().size == 1
   })
+}
+
+// Then c follows a, and so has five stranded changes. b has followed too, and has two of those.
+fn with_stranded(story: fn()) {
+  with_second_failover(() => {
+    run_all(["ship a c", "ship a b"])
+    story()
+  })
+}
+
+test "whatever fails, recovering several changes is all or nothing" {
+  set_time_limit(120s)
+  with_stranded(() => check_in_scene("recover c a --approve 3", "a"))
+}
+
+test "whatever fails, recovering a primary's own changes is all or nothing" {
+  set_time_limit(120s)
+  with_stranded(() => {
+    _ = ok("promote c")
+    check_in_scene("recover c c --approve 3", "c")
+  })
+}
+
+test "whatever fails, a shipment that sets a change aside and closes it is all or nothing" {
+  set_time_limit(120s)
+  with_failover(() => {
+    _ = ok("recover c b")
+    check_in_scene("ship b a", "a")
+  })
+}
+
+fn expect_each_recovered_once() {
+  lines = untimed(ok("log a")).filter(line => line.ends_with("(recovered)"))
+  changes = lines.map(line => "{line.cut_text(": ").1 else panic("a line has a position")}")
+  expect changes.sorted() == [
+    "Curry: added at 9.00 (contains peanut) (recovered)",
+    "Satay: warning added: peanut (recovered)",
+    "Soup: warning added: milk (recovered)",
+  ]
+}
+
+test "recoveries that are interrupted and repeated, from two copies, make each change once" {
+  set_time_limit(120s)
+  with_stranded(() => {
+    simulate(() => {
+      for from in ["b", "c"] { _ = run_command("recover {from} a") }
+    })
+
+    _ = ok("recover c a")
+    power_loss()
+    expect_each_recovered_once()
+  })
+}
+
+test "managers who recover from two copies at once, while shipping, make each change once" {
+  set_time_limit(120s)
+  with_stranded(() => {
+    _ = simulate(only: [], () => tasks.map(["b", "c", "c"], from => {
+      run_all(["recover {from} a", "ship a {from}"])
+    }))
+
+    expect_each_recovered_once()
+    expect ok("stranded c").lines().size == 2 and not ok("menu c").contains("may contain")
+  })
+}
+
+test "a command that meets a recover acts as if it ran before or after it" {
+  set_time_limit(120s)
+  recover = "recover c a"
+  other = each("recover b a", "remove a Satay", "ship a c", "dismiss c 1 --anyway")
+  (first, second) = each((recover, other), (other, recover))
+  with_stranded(() => check_concurrent(first, second, reads: ["menu a", "menu c"]))
 }

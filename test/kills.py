@@ -48,3 +48,17 @@ assert len(run("log", "a").splitlines()) == 2 + 2 * ROUNDS
 stranded = [line.split()[-1] for line in (run("stranded", "a") + run("stranded", "b")).splitlines()]
 turns = [*range(0, ROUNDS, 2), *range(1, ROUNDS, 2)]  # a was the primary in the even ones.
 assert stranded == [f"{kind}-{turn}" for turn in turns for kind in ("nut", "seed")], stranded
+
+# Every failover now undoes two warnings again, and all that's stranded is recovered.
+for turn in range(ROUNDS, 2 * ROUNDS):
+    run("warn", primary, "Satay", f"nut-{turn}")
+    run("warn", primary, "Satay", f"seed-{turn}")
+    run("promote", standby)
+    run("ship", standby, primary)
+    primary, standby = standby, primary
+    kill_and_repeat(primary, "recover", standby, primary)
+    kill_and_repeat(standby, "ship", primary, standby)
+
+assert run("stranded", "a") == run("stranded", "b") == "no stranded changes\n"
+recovered = [line.split()[-2] for line in run("log", "a").splitlines() if line.endswith("(recovered)")]
+assert sorted(recovered) == sorted(f"{kind}-{turn}" for turn in range(2 * ROUNDS) for kind in ("nut", "seed"))

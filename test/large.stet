@@ -70,4 +70,24 @@ fn main() {
   run("{program} promote c --over b", "term 5: became")
   run("{program} promote c --over b", "already a primary")
   run("{program} ship c b", "undid and set aside {stranded.with_commas()} stranded changes")
+
+  // The loser's changes are recovered and closed, and then a failover undoes the recoveries.
+  run("{program} recover b c", "0 recovered, {stranded} held")
+  run("{program} ship c d", "a replica at")
+  numbers = List.filled_by(stranded, index => "{index + 1}")
+  run(
+    "{program} recover b c --approve={exec.any_argument(numbers)}",
+    "{stranded} recovered, 0 held",
+  )
+  run("{program} recover b c", "#{stranded} already recovered")
+  run("{program} ship c b", "closed {stranded.with_commas()} stranded changes")
+  run("{program} promote d", "term 6")
+  run("{program} ship d c", "undid and set aside {stranded.with_commas()} stranded changes")
+  run("{program} promote c", "term 7")
+  run(
+    "{program} recover c c --approve={exec.any_argument(numbers)}",
+    "{stranded} recovered, 0 held",
+  )
+  run("{program} stranded c", "no stranded changes")
+  run("{program} check c", "matches the log")
 }
