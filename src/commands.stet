@@ -137,6 +137,12 @@ pub fn promote(folder: Path, over: Path?, anyway: Bool) -> Text {
 pub fn recover(from: Path, primary: Path, approved: [Size]) -> Text {
   claim before store.Writer.commit(to, _, _, _) { to.snapshot.state().role is :primary }
 
+  // It's the source's changes that are recovered, and the manager's approvals that count.
+  claim before store.Writer.commit(_, _, entries, _) {
+    last store.open(from) returned source
+      and recovery.are_safe(entries, source.state().stranded, approved)
+  }
+
   // The source is read under the primary's lock, so it can't get ahead by a shipment from there.
   writer = store.open_to_write(primary)
   source = store.open(from)

@@ -1,6 +1,7 @@
 // Recovers stranded changes onto a primary. Nothing here uses a file.
 import ./history { Entry, Original, Position, Stamp, gives_menu, has_change, lead }
-import ./menu { Change, Dish, Price, mentions, warns_of, with_warnings }
+import ./menu { Change, Dish, Price, warns_of, with_warnings }
+import ./names
 import ./state { Misfit, State, Stranded }
 
 // Why a change stays stranded.
@@ -22,9 +23,32 @@ pub fn recover_all(
 ) -> Recovery {
   require stamps.size == changes.size
 
+  // The entries come next, and say all that happened to the menu.
+  claim if succeeds {
+    lead(old state.position, result.entries, state.position)
+      and gives_menu(old state.menu, result.entries, state.menu)
+  }
+
+  claim if succeeds { are_safe(result.entries, changes, approved) }
+
+  // No change is made twice.
+  claim if succeeds { are_new(result.entries, history) }
+
+  // The primary closes those of its own stranded changes that were recovered, and no others.
+  claim if succeeds { state.accounts_for(old state, [], result.entries) }
+  claim if succeeds {
+    every change in state.stranded { not has_change(result.entries, change.entry) }
+  }
+
   var known = Set.of(history.map(entry => entry.origin()))
   var outcomes = List<Outcome>(), entries = List<Entry>()
   for at, stranded in changes {
+    invariant lead(old state.position, entries, state.position)
+    invariant gives_menu(old state.menu, entries, state.menu)
+    invariant are_safe(entries, changes, approved) and are_new(entries, history)
+    invariant every entry in history { known.has(entry.origin()) }
+    invariant every entry in entries { known.has(entry.origin()) }
+
     if known.has(stranded.entry.origin()) {
       outcomes.push(:skipped)
       continue
@@ -59,6 +83,9 @@ fn original_of(stranded: Entry) -> Original {
 
 // Makes the entry that would come next, if the change isn't held.
 fn recovery_of(state: State, original: Original, is_approved: Bool, stamp: Stamp) -> Entry {
+  claim if succeeds { is_safe(result, original.change, is_approved) }
+  claim if succeeds { result.origin() == original.position }
+
   name = state.menu.spelling_of(original.change.name)
   before = state.menu.dish(name)
   change = Change { name, before, after: recovered(before, original.change, is_approved) }
@@ -75,8 +102,12 @@ pub fn recovered(dish: Dish?, change: Change, is_approved: Bool) -> Dish? {
   }
 
   // The dish has every warning that the change added, and gains no other.
-  claim every allergen: Text {
-    if succeeds and change.adds_warning(allergen) { mentions(result, allergen) }
+  claim if succeeds and change.after is some(after) {
+    every allergen in after.allergens {
+      warns_of(change.before, allergen)
+        or result is some(made)
+          and any warning in made.allergens { names.key(warning) == names.key(allergen) }
+    }
   }
 
   claim every allergen: Text {
@@ -91,7 +122,7 @@ pub fn recovered(dish: Dish?, change: Change, is_approved: Bool) -> Dish? {
   }
 
   // A change isn't held if it adds a dish, or only adds warnings to a listed one, or is approved.
-  claim if change.before is none { succeeds }
+  claim if change.before is none and change.after is not none { succeeds }
   claim if dish is not none and (is_approved or change.only_adds_warnings()) { succeeds }
 
   match (change.before, change.after, dish) {
@@ -114,4 +145,39 @@ fn recovered_price(listed: Price, before: Price, after: Price, is_approved: Bool
   if after == before or after == listed { return listed }
   if listed != before and not is_approved { fail Hold.repriced(listed) }
   after
+}
+
+// Whether the entry leaves the change's dish with every warning that the change added, and takes
+// neither the dish nor a warning off the menu unless that's approved.
+spec fn is_safe(entry: Entry, original: Change, is_approved: Bool) -> Bool {
+  entry.event is :changed(change)
+    and names.key(change.name) == names.key(original.name)
+    and (if original.after is some(after) {
+      every allergen in after.allergens {
+        warns_of(original.before, allergen)
+          or change.after is some(made)
+            and any warning in made.allergens { names.key(warning) == names.key(allergen) }
+      }
+    })
+    and (is_approved or change.before is none or change.after is not none)
+    and every allergen: Text {
+      if warns_of(change.before, allergen) and not is_approved { warns_of(change.after, allergen) }
+    }
+}
+
+// Whether each entry is a safe recovery of one of the stranded changes.
+pub spec fn are_safe(entries: [Entry], changes: [Stranded], approved: [Size]) -> Bool {
+  every entry in entries {
+    any stranded in changes {
+      entry.origin() == stranded.entry.origin()
+        and stranded.entry.original().event is :changed(original)
+        and is_safe(entry, original, approved.has(stranded.number))
+    }
+  }
+}
+
+// Whether none of the entries is the same change as another, or as one in the history.
+spec fn are_new(entries: [Entry], history: [Entry]) -> Bool {
+  (every entry in entries { not has_change(history, entry) })
+    and every i in 0..entries.size, j in 0..i { entries[i].origin() != entries[j].origin() }
 }

@@ -298,8 +298,22 @@ pub fn State.close(edit self, entries: [Entry]) -> List<Size> {
   if @stranded.is_empty() { return [] }
   arrived = Set.of(entries.map(entry => entry.origin()))
   closed = @stranded.filter(change => arrived.has(change.entry.origin()))
+  proof order_is_kept(@stranded, arrived)
   @stranded.retain(change => not arrived.has(change.entry.origin()))
   closed.map(change => change.number)
+}
+
+// The numbers of the changes that aren't closed still go up.
+proof fn order_is_kept(stranded: [Stranded], arrived: Set<Position>) {
+  require every i in 1..stranded.size { stranded[i - 1].number < stranded[i].number }
+
+  spec left = stranded.filter(change => not arrived.has(change.entry.origin()))
+  claim every i in 1..left.size { left[i - 1].number < left[i].number }
+  claim if left.size > 0 {
+    left[left.size - 1].number <= stranded[stranded.size - 1].number
+  }
+
+  if stranded.size > 0 { order_is_kept(stranded[..stranded.size - 1], arrived) }
 }
 
 // Takes on another copy's history, as a replica. Changes that only this copy has are set aside and
@@ -368,25 +382,27 @@ pub fn State.follow(edit self, fork: Fork) -> Reconciled {
   // A copy never forgets a promotion, whatever the other's term, unless the manager chose that.
   claim if succeeds { has_consent(fork.ours, fork.theirs) }
 
-  // If a warning has gone, either the new history took it off or it's there for the manager to
-  // read.
+  // If a warning has gone, either the new history took it off, or it's there for the manager to
+  // read, or the change that added it was closed.
   claim every name: Text, allergen: Text {
     if succeeds and (old self).warns(name, allergen) and not @warns(name, allergen) {
       (any entry in fork.theirs { drops_warning(entry, name, allergen) })
-        or any stranded in @stranded { adds_warning(stranded.entry, name, allergen) }
+        or any entry in fork.ours {
+          adds_warning(entry, name, allergen)
+            and (@has_set_aside(entry) or has_change(fork.theirs, entry))
+        }
     }
   }
 
-  // Someone who reads only this copy's menu isn't left unwarned either.
-  claim every name: Text, allergen: Text {
-    if succeeds
-        and (old self).warns(name, allergen)
-        and not @warns(name, allergen)
-        and not @shows(name, allergen) {
-      (any entry in fork.theirs { drops_warning(entry, name, allergen) })
-        or any warning in @missing_warnings() {
-          warning.dish == name and warning.allergen == allergen
-        }
+  // Someone who reads only this copy's menu isn't left unwarned by a change that's set aside. The
+  // original of a recovery may spell the dish another way.
+  claim every entry in fork.ours, name: Text, allergen: Text {
+    if succeeds and adds_warning(entry, name, allergen) and not has_change(fork.theirs, entry) {
+      entry.original().event is :changed(original)
+        and names.key(original.name) == names.key(name)
+        and (@shows(original.name, allergen) or any warning in @missing_warnings() {
+          warning.dish == original.name and warning.allergen == allergen
+        })
     }
   }
 
@@ -398,7 +414,16 @@ pub fn State.follow(edit self, fork: Fork) -> Reconciled {
   if @position != fork.shared { fail Misfit { number: @position.number } }
   @advance(fork.theirs)
   @role = :replica
-  Reconciled { set_aside, closed: @close(fork.theirs) }
+  closed = @close(fork.theirs)
+  prove every entry in fork.ours, name: Text, allergen: Text {
+    if adds_warning(entry, name, allergen) and not has_change(fork.theirs, entry) {
+      entry.original().event is :changed(original) and any stranded in @stranded {
+        stranded.entry == entry.original() and adds_warning(stranded.entry, original.name, allergen)
+      }
+    }
+  }
+
+  Reconciled { set_aside, closed }
 }
 
 // Whether this is the earlier state, less any number of its stranded changes.
