@@ -49,10 +49,8 @@ type Command =
   | menu(dir: cli.File)  // print a copy's role, position and menu
   | log(dir: cli.File)  // print a copy's history
   | stranded(dir: cli.File)  // print the changes that a copy undid and set aside
-  // drop stranded changes that you've dealt with
-  // redo FROM's stranded changes on PRIMARY
-  | recover(from: cli.File, primary: cli.File, Approvals)
-  | dismiss(dir: cli.File, numbers: Numbers, Dismissal)
+  | recover(from: cli.File, primary: cli.File, Approvals)  // redo FROM's stranded changes
+  | dismiss(dir: cli.File, numbers: Numbers, Dismissal)  // drop stranded changes you've dealt with
   | check(dir: cli.File)  // replay a copy's whole log, and compare that with its menu
 
 data Promotion {

@@ -104,6 +104,13 @@ test "a bad command line exits with 2" {
   })
 }
 
+test "the help gives recover and dismiss each its own description" {
+  with_primary(() => {
+    expect ok("recover --help").lines()[1] == "redo FROM's stranded changes"
+    expect ok("dismiss --help").lines()[1] == "drop stranded changes you've dealt with"
+  })
+}
+
 test "someone else's file named log isn't overwritten" {
   with_primary(() => {
     write_file("diary/log", "Dear diary")
