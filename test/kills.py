@@ -60,5 +60,6 @@ for turn in range(ROUNDS, 2 * ROUNDS):
     kill_and_repeat(standby, "ship", primary, standby)
 
 assert run("stranded", "a") == run("stranded", "b") == "no stranded changes\n"
-recovered = [line.split()[-2] for line in run("log", "a").splitlines() if line.endswith("(recovered)")]
-assert sorted(recovered) == sorted(f"{kind}-{turn}" for turn in range(2 * ROUNDS) for kind in ("nut", "seed"))
+recoveries = [line for line in run("log", "a").splitlines() if line.endswith("(recovered)")]
+expected = [f"{kind}-{turn}" for turn in range(2 * ROUNDS) for kind in ("nut", "seed")]
+assert sorted(line.split()[-2] for line in recoveries) == sorted(expected), recoveries
