@@ -3,7 +3,7 @@
 A crash-safe store for a restaurant's menu and allergen warnings. The primary records each change in
 a log, which is shipped to a replica on each terminal. If the primary fails, promote a replica. When
 the old one returns, it undoes the changes that nobody else kept, and sets them aside for the
-manager to read.
+manager to read and recover.
 
 ## Running it
 
@@ -27,12 +27,35 @@ The last command prints:
     ! 1 stranded change for the manager to read
     ! Satay may contain peanut: that warning was set aside (#1)
 
-The manager reads what was set aside, enters it again on the new primary, and dismisses it:
+The manager reads what was set aside, recovers it onto the new primary, and ships that to everyone:
 
     menulog stranded office
-    menulog warn till Satay peanut
-    menulog ship till office
-    menulog dismiss office 1
+    menulog recover office till            # 1 recovered, 0 held
+    menulog ship till office               # closed 1 stranded change: #1
+
+`recover FROM PRIMARY` goes through FROM's stranded changes in order, and writes only to PRIMARY,
+which may be FROM. PRIMARY has to have all of FROM's history, so ship to FROM first.
+
+| The change | What happens |
+|-|-|
+| PRIMARY's history has it, or a recovery of it | It's skipped. |
+| It adds a dish | It's added. If it's listed, it gains missing warnings and keeps its price. |
+| Its dish isn't listed | A removal is recovered with no change. The rest are held, even if approved. |
+| The dish is already that way | It's recovered with no change. |
+| It adds warnings | They're added. |
+| It sets a price | It's held if the dish no longer has the old price, unless approved. |
+| It takes off a warning or a dish | It's held, unless approved. |
+
+The first row that fits decides. Approve a change with `--approve NUMBER`, as FROM numbers it. A held
+change stays stranded, and is judged afresh next time. Each recovery is one entry in the log, and if
+another failover undoes it, the original change is set aside again, under a new number.
+
+A copy *closes* a stranded change, and so drops it, when that change or its recovery enters its own
+history. To drop one without recovering it, use `dismiss DIR NUMBER`. That refuses a change that still
+shows as "may contain", unless you add `--anyway`.
+
+Update every terminal before you use `recover`. Copies that older builds wrote still open, but an
+older build can't read a recovery, and takes it for damage.
 
 The other commands are `price`, `unwarn`, `remove`, `log` and `check` (see `menulog --help`). Each
 promotion starts a new *term*, and only a later term can have a copy undo anything.
@@ -55,9 +78,9 @@ or write. After a kill or a 3, the command was done entirely or not at all, and 
 ## The files
 
 A copy has two, and both are lines of JSON with checksums. `log` has the entries, each with a random
-id and a link to the one before it. A promotion also names any that it was chosen over. `checkpoint`
-has the menu, its position and the stranded changes, and replacing it is what commits a command. An
-undone entry leaves the history but stays in `log`.
+id and a link to the one before it. A promotion also names any that it was chosen over, and a
+recovery has its original change. `checkpoint` has the menu, its position and the stranded changes,
+and replacing it is what commits a command. An undone entry leaves the history but stays in `log`.
 
 To replace a damaged copy, ship a healthy one to a new folder. Nothing is set aside for you then, so
 keep the old folder until you've read any stranded changes in its `checkpoint`, and any changes at
@@ -65,13 +88,16 @@ the end of its `log` that the healthy copy lacks.
 
 An edit rewrites the checkpoint, and a shipment reads only the entries in which two copies differ.
 With 1,000 dishes and 200,000 entries, an edit or a small shipment took about 3 ms, and a new replica
-0.4 s and 150 MB of memory. A promotion took 0.2 s, nearly all of it for the check.
+0.4 s and 150 MB of memory. A promotion took 0.2 s, nearly all of it for the check. Recovering 20,000
+changes took 0.3 s. If they're all for dishes that aren't listed, `recover`, `menu` and `dismiss` each
+take about 3 s.
 
 ## Limits
 
 - A set-aside warning never goes back on the menu by itself. Only the copy that set it aside shows it,
-  until it's entered again or dismissed. A `ship` that's repeated after a kill doesn't list it again,
-  so read `stranded`.
+  until it's recovered, entered again or dismissed. A `ship` that's repeated after a kill doesn't list
+  it again, so read `stranded`.
+- Repeating a `recover` that finished may recover more, since the held changes are judged afresh.
 - Entries past the checkpoint count as an unfinished command, and the next commit cuts them off. So
   don't put back an old `checkpoint` by itself: later warnings go without a word, and `check` passes.
 - A hand-made copy of a primary stays a primary, and takes edits, until it receives an entry. Editing
@@ -91,10 +117,17 @@ Of a copy's state in memory:
   same menu, does follow, unless that's a rival which wasn't chosen over it. It then has the other's
   dishes. Each of the five objections (unrelated, earlier term, behind, same term, undecided rivals)
   is given in just its own case, and changes nothing.
-- The changes that are undone are set aside, each once and in order, and nothing else is. No two
-  share a number, and no number is reused. `dismiss` drops just those that it names.
-- A warning that goes while following was either taken off by an entry that arrived, or added by a
-  change that's now set aside.
+- The changes that are undone are set aside, each once and in order, and nothing else is. For a
+  recovery, that's its original. No two share a number, and no number is reused. Following and
+  recovering close just the changes that the new entries have or recover.
+- `dismiss` drops just those that it names, and without `--anyway`, none that shows as "may contain".
+- A warning that goes while following was either taken off by an entry that arrived, or added by an
+  undone change that's now set aside or closed.
+- Each entry that `recover` commits is the recovery of one of FROM's stranded changes, and leaves its
+  dish with every warning that the change added. It takes off no warning and no dish unless that
+  change was approved.
+- `recover` makes no change twice, and none that the entries it read from the primary have or recover.
+  That it reads back far enough is only tested.
 - A menu's text has a "may contain" line for each warning that a stranded change added and the dish
   now lacks. The list that those lines are made from has no others.
 
@@ -102,8 +135,9 @@ Of what any command saves, including one that's added later:
 - Only a commit writes to a copy's files. A command makes one at most, and fails if that does.
 - A commit's entries lead one by one to its position. If the menu was the one that the copy's whole
   history gave, it's the one that the new history gives.
-- Entries leave a history only for a later term, and the same commit sets their changes aside. Only
-  `dismiss` saves a stranded list that has lost a change, and it changes nothing else.
+- Entries leave a history only for a later term, and the same commit sets their changes aside. A
+  stranded change goes, even at once, only if that commit's entries have it or its recovery, or by
+  `dismiss`, which changes nothing else.
 - Promotions leave a history only if an entry that arrives records a choice over the latest of them.
 - A commit syncs the log before it saves the checkpoint for its new entries.
 
@@ -120,6 +154,7 @@ rivals if the one in the earlier term has a promotion of its own, since only a p
   led to it. Every command reads the checkpoint and the log's last entry, but only `log`, `check`,
   `promote` and a first shipment read the whole history.
 - A checkpoint's stranded numbers have to go up, and stay within the count of those ever given.
+- A recovery has to be for its original's dish, and can't add a warning that the original didn't.
 - Each change that's applied or undone has to fit the menu. `check` replays them all, and compares
   the result with the checkpoint.
 
@@ -131,10 +166,13 @@ rivals if the one in the earlier term has a promotion of its own, since only a p
   include undoing several changes on a copy that already has stranded ones.
 - That `promote --over` records a choice over just the loser's promotions, in a term above the
   loser's, and so that the winner can then ship. Random failovers among five copies try that.
+- Which of the table's rows decides a change, when `recover` refuses, and that an undone recovery
+  gives back its original's time, position and wording.
 - That commands which run at the same time act as if they took turns, apart from opposite choices.
 - Which names match, that an allergen is shown in the letters that were typed, and that one with a
   comma is refused.
 - That copies which an older build wrote still work.
 - That a command line becomes the right edit, that a command which is allowed gets as far as its
-  commit, and the wording and printing of its output. Random edits, shipments and failovers among
-  three copies are compared with a plain model, with several allergens at once and in either case.
+  commit, and the wording and printing of its output. Random edits, shipments, failovers and
+  recoveries among three copies are compared with a plain model, with several allergens at once and
+  in either case.
