@@ -1,9 +1,11 @@
 # Notes
 
 ## Open questions about the spec
-- **Should a change be closed if an older build had already brought it back?** That build left it on
-  the stranded list. It doesn't enter the history again, so it stays there until it's dismissed, and
-  `recover` says "already recovered". The alternative is for `ship` to search the history for it.
+- **Is a dish that "may contain" an allergen free of it?** By the ticket's words it is, as the warning
+  is no longer on the dish. But the warning would then vanish silently, just when a guest asks, which
+  rule 5 forbids. So `free` leaves the dish out, and ends with `menu`'s "may contain" line for it. A
+  dish that it lists keeps its "may contain" lines too, so that "no warnings" can't mislead. The
+  alternative is to list the dish above its line, or to print only the named allergens' lines.
 
 ## Rules that must always hold
 1. Whenever a copy is killed, it reopens with the menu that its log gives at its recorded position,
@@ -28,6 +30,8 @@
    warning that a recovered change added is then on its dish.
 10. No history has a change twice, itself or as a recovery, however many copies it's recovered from,
     and whenever a command is killed and repeated. A `recover` happens entirely or not at all.
+11. `free` never lists a dish that `menu` says contains a named allergen, or may contain one.
+12. `free` changes nothing in a copy.
 
 ## Other rules that a user would notice
 - Dish names and allergens are free text, and are matched without regard to case, to the kind or
@@ -36,8 +40,12 @@
   blank or invisible, or has control characters.
 - `add` and `warn` refuse an allergen with a comma (","), but a dish's name may have one. A warning
   that an older build saved with a comma still shows and ships, and `unwarn` needs its whole text. If
-  it's set aside, only `recover` can put it back as it was.
-- If an older build let two matching dishes onto a menu, each is reached by its exact spelling.
+  it's set aside, only `recover` can put it back as it was. `free` reads it as `menu` shows it, so
+  "egg, milk" warns of both egg and milk.
+- If an older build let two matching dishes onto a menu, each is reached by its exact spelling. A
+  waiter can't tell them apart, so `free` leaves out both if either has a named allergen.
+- `free` names each allergen as it was first typed, in lower case. It doesn't query the spelling of
+  one that's in a "may contain" line, and prints that line even if the dish isn't on the menu.
 - A price has at most two decimal places, isn't negative, and has no currency.
 - `add` refuses a dish that's already listed, unless it's exactly the same, so it can't replace
   warnings. A dish that's removed and added again has only the warnings that it's given then.

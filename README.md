@@ -97,6 +97,8 @@ take about 3 s.
 - A set-aside warning never goes back on the menu by itself. Only the copy that set it aside shows it,
   until it's recovered, entered again or dismissed. A `ship` that's repeated after a kill doesn't list
   it again, so read `stranded`.
+- If an older build set a change aside and later brought it back, the change stays on the stranded
+  list until you dismiss it. `recover` says "already recovered".
 - Repeating a `recover` that finished may recover more, since the held changes are judged afresh.
 - Entries past the checkpoint count as an unfinished command, and the next commit cuts them off. So
   don't put back an old `checkpoint` by itself: later warnings go without a word, and `check` passes.
