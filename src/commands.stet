@@ -1,5 +1,6 @@
 // What each command does. Each returns the text to print, once its work is safely on disk.
 import ./fork
+import ./free
 import ./history { Stamp }
 import ./menu { Edit }
 import ./recovery
@@ -211,6 +212,11 @@ pub fn dismiss(folder: Path, numbers: [Size], anyway: Bool) -> Text {
 }
 
 pub fn show_menu(folder: Path) -> Text { report.menu_text(store.open(folder).state()) }
+
+pub fn show_free(folder: Path, allergens: [Text]) -> Text {
+  snapshot = store.open(folder)
+  report.free_text(snapshot.state(), free.answer(snapshot.state(), allergens))
+}
 
 pub fn show_stranded(folder: Path) -> Text { report.stranded_text(store.open(folder).state()) }
 

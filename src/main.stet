@@ -47,6 +47,7 @@ type Command =
   | ship(from: cli.File, to: cli.File)  // bring TO up to date with FROM, creating it if need be
   | promote(dir: cli.File, Promotion)  // make a replica the primary
   | menu(dir: cli.File)  // print a copy's role, position and menu
+  | free(dir: cli.File, allergens: NewAllergens)  // list the dishes free of these allergens
   | log(dir: cli.File)  // print a copy's history
   | stranded(dir: cli.File)  // print the changes that a copy undid and set aside
   | recover(from: cli.File, primary: cli.File, Approvals)  // redo FROM's stranded changes
@@ -100,6 +101,7 @@ fn run(command: Command) -> Text {
     :promote(dir, promotion) =>
       commands.promote(dir.path(), promotion.over?.path(), promotion.anyway)
     :menu(dir) => commands.show_menu(dir.path())
+    :free(dir, allergens) => commands.show_free(dir.path(), allergens_of(allergens))
     :stranded(dir) => commands.show_stranded(dir.path())
     :recover(from, primary, approvals) =>
       commands.recover(from.path(), primary.path(), approvals.numbers)

@@ -1,6 +1,7 @@
 // The text that the manager reads.
 import time
 import unicode
+import ./free { Answer }
 import ./history { Entry, Fork, Position }
 import ./menu { Change, Dish }
 import ./names
@@ -110,11 +111,26 @@ pub fn stranded_count(count: Int) -> Text { count.with_noun("stranded change", "
 pub fn menu_text(state: State) -> Text {
   claim every warning in state.missing_warnings() { result.contains(warning_line(warning)) }
 
-  var rows = state.menu.dishes.map((name, dish) => dish_row(name, dish))
+  heading(state) + dish_table(state.menu.dishes) + alerts(state)
+}
+
+pub fn free_text(state: State, answer: Answer) -> Text {
+  var text = heading(state) + dish_table(answer.dishes)
+  text.add("{answer.dishes.size.with_noun("dish", "dishes")} free of {listed(answer.allergens)}\n")
+  for allergen in answer.unknown { text.add(spelling_line(allergen)) }
+  text
+}
+
+fn heading(state: State) -> Text { "{state.role.name} at {position_text(state.position)}\n" }
+
+fn dish_table(dishes: Map<Text, Dish>) -> Text {
+  var rows = dishes.map((name, dish) => dish_row(name, dish))
   rows.sort_by(row => names.key(row[0]))
-  "{state.role.name} at {position_text(state.position)}\n"
-    + unicode.format_table(rows, [:left, :right])
-    + alerts(state)
+  unicode.format_table(rows, [:left, :right])
+}
+
+fn spelling_line(allergen: Str) -> Text {
+  "! no dish has a warning for {allergen}: check the spelling\n"
 }
 
 // Whoever reads a menu has to learn that something was set aside, without having to ask.

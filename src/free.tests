@@ -1,0 +1,123 @@
+// Listing the dishes that are free of an allergen, from the command line.
+import server/scenarios { read_file, run_command, write_file }
+import ./main
+import ./scene { expect_refusal, files_of, ok, run_all }
+
+with scenarios
+
+// till is a replica of office.
+fn with_till(story: fn()) {
+  scenarios.run(main.main, autostart: false, () => {
+    run_all([
+      "init office",
+      "add office Soup 12.50 celery",
+      "add office Satay 8.50 soy peanut",
+      "add office Rice 3",
+      "add office 'Bakewell tart' 5 egg 'tree nuts'",
+      "add office 'Pad thai' 11 peanut egg",
+      "ship office till",
+    ])
+    story()
+  })
+}
+
+test "free lists the dishes with none of the allergens, and changes nothing" {
+  with_till(() => {
+    before = files_of("till")
+    expect ok("free till peanut egg") == """
+      replica at position 6, term 1
+      Rice   3.00  no warnings
+      Soup  12.50  contains celery
+      2 dishes free of peanut, egg
+
+      """
+    expect files_of("till") == before
+  })
+}
+
+test "allergens match as usual, and each is named once" {
+  with_till(() => {
+    expect ok("free till 'Tree Nuts' ' PEANUT ' celery peanut") == """
+      replica at position 6, term 1
+      Rice  3.00  no warnings
+      1 dish free of tree nuts, peanut, celery
+
+      """
+
+    _ = ok("warn office Rice EIWEISS")
+    expect ok("free office Eiweiß eiweiss 'tree  nuts' 'tree nuts' pea\u{200b}nut").lines() == [
+      "primary at position 7, term 1",
+      "Soup  12.50  contains celery",
+      "1 dish free of eiweiß, tree  nuts, pea\u{200b}nut",
+    ]
+  })
+}
+
+test "an allergen that no dish has a warning for is pointed out" {
+  with_till(() => {
+    expect ok("free till peanuts soy nuts") == """
+      replica at position 6, term 1
+      Bakewell tart   5.00  contains egg, tree nuts
+      Pad thai       11.00  contains peanut, egg
+      Rice            3.00  no warnings
+      Soup           12.50  contains celery
+      4 dishes free of peanuts, soy, nuts
+      ! no dish has a warning for peanuts: check the spelling
+      ! no dish has a warning for nuts: check the spelling
+
+      """
+  })
+}
+
+test "a warning that was taken off doesn't count, and there may be no dish left" {
+  scenarios.run(main.main, autostart: false, () => {
+    _ = ok("init cafe")
+    expect ok("free cafe egg") == """
+      primary at position 1, term 1
+      0 dishes free of egg
+      ! no dish has a warning for egg: check the spelling
+
+      """
+
+    run_all(["add cafe Satay 8.50 soy peanut", "add cafe Brittle 2 peanut"])
+    run_all(["add cafe Noodles 10 egg", "unwarn cafe Satay peanut", "remove cafe Brittle"])
+    expect ok("free cafe peanut egg") == """
+      primary at position 6, term 1
+      Satay  8.50  contains soy
+      1 dish free of peanut, egg
+      ! no dish has a warning for peanut: check the spelling
+
+      """
+    expect ok("free cafe egg soy") == "primary at position 6, term 1\n0 dishes free of egg, soy\n"
+  })
+}
+
+test "free needs an allergen, and refuses those that warn does" {
+  with_till(() => {
+    for allergens in ["", "''", "egg ' '", "\u{200b}", "pea\u{1b}nut", "peanut,egg"] {
+      outcome = run_command("free till {allergens}")
+      expect outcome.exit_code == 2 and outcome.stdout == ""
+    }
+
+    expect run_command("free till peanut,egg").stderr.contains("comma")
+  })
+}
+
+test "free reports a missing or damaged copy as menu does" {
+  with_till(() => {
+    expect_refusal("free typo egg", "typo has no menu")
+
+    (path, word) = each(("till/checkpoint", "celery"), ("till/log", "Pad thai"))
+    write_file(path, (read_file(path) else panic("a copy has both files")).replace(word, "x"))
+    outcome = run_command("free till celery")
+    expect outcome.exit_code == 3 and outcome.stdout == "" and outcome.stderr.contains("damaged")
+    expect outcome == run_command("menu till")
+  })
+}
+
+test "the help describes free" {
+  with_till(() => {
+    expect ok("--help").contains("free DIR ALLERGENS...")
+    expect ok("free --help").lines()[1] == "list the dishes free of these allergens"
+  })
+}
