@@ -18,15 +18,21 @@ fn distinct(allergens: [Text]) -> List<Text> {
   kept
 }
 
+// An older build may have saved "egg, milk" as one warning, which a menu shows just like two.
+fn keys_in(warning: Str) -> List<Text> { warning.split(',').map(part => names.key(part)) }
+
 pub fn answer(state: State, named: [Text]) -> Answer {
   avoided = Set.of(named.map(allergen => names.key(allergen)))
-  var found = Set<Text>(), dishes = Map<Text, Dish>()
+
+  // Dishes are ruled out by key, since an older copy may list two that a waiter can't tell apart.
+  var found = Set<Text>(), ruled_out = Set<Text>()
   for name, dish in state.menu.dishes {
-    keys = dish.allergens.map(warning => names.key(warning))
+    keys = dish.allergens.flat_map(warning => keys_in(warning))
     found.extend(keys)
-    if not keys.any(key => avoided.has(key)) { dishes[name] = dish }
+    if keys.any(key => avoided.has(key)) { ruled_out.add(names.key(name)) }
   }
 
+  dishes = state.menu.dishes.filter((name, _) => not ruled_out.has(names.key(name)))
   allergens = distinct(named)
   unknown = allergens.filter(allergen => not found.has(names.key(allergen)))
   Answer { allergens, dishes, unknown }

@@ -1,6 +1,8 @@
 // Listing the dishes that are free of an allergen, from the command line.
 import server/scenarios { read_file, run_command, write_file }
+import ./history { Stamp }
 import ./main
+import ./menu { Change }
 import ./scene { expect_refusal, files_of, ok, run_all }
 
 with scenarios
@@ -120,4 +122,27 @@ test "the help describes free" {
     expect ok("--help").contains("free DIR ALLERGENS...")
     expect ok("free --help").lines()[1] == "list the dishes free of these allergens"
   })
+}
+
+fn added(name: Str, take allergens: List<Text>) -> Change {
+  Change { name, before: none, after: Dish { price: 9, allergens } }
+}
+
+// Takes changes that only an older build would have made.
+fn state_after(changes: [Change]) -> State {
+  var state = State.new()
+  stamp = Stamp { id: 1, time: Clock.now() }
+  _ = state.promote(stamp)
+  for change in changes {
+    state.apply(state.position.next_entry(1, stamp, :changed(change)))
+  }
+
+  state
+}
+
+test "a dish that reads the same as one with the allergen is left out too" {
+  (first, second) = each(("Satay", "Satay\u{200b}"), ("Satay\u{200b}", "Satay"))
+  state = state_after([added(first, ["peanut"]), added(second, []), added("Rice", [])])
+  expect answer(state, ["peanut"]).dishes.keys() == ["Rice"]
+  expect answer(state, ["egg"]).dishes.size == 3
 }

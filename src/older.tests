@@ -75,6 +75,14 @@ test "a saved warning with a comma still shows and ships, and its dish takes oth
   })
 }
 
+test "free takes a saved warning with a comma for each of the allergens that the menu shows" {
+  with_older_copies(() => {
+    allergen = each("egg", "milk")
+    expect ok("free till {allergen}").lines()
+      == ["replica at position 3, term 1", "Satay  8.50  contains soy", "1 dish free of {allergen}"]
+  })
+}
+
 // office has set seven changes aside to follow till. bar received the first two, and hasn't heard
 // of till. patio took over from till later, and till hasn't heard of that.
 test "an older copy's stranded changes are recovered, closed, and set aside again" {
