@@ -1,6 +1,6 @@
 // Listing the dishes that are free of an allergen, from the command line.
 import server/scenarios { read_file, run_command, write_file }
-import ./history { Stamp }
+import ./history { Fork, Stamp }
 import ./main
 import ./menu { Change }
 import ./scene { expect_refusal, files_of, ok, run_all }
@@ -94,6 +94,65 @@ test "a warning that was taken off doesn't count, and there may be no dish left"
   })
 }
 
+// office has set these edits aside, to follow till.
+fn with_stranded(edits: [Str], story: fn()) {
+  with_till(() => {
+    run_all(edits)
+    run_all(["promote till", "ship till office"])
+    story()
+  })
+}
+
+test "a dish that may contain the allergen is left out, until the manager dismisses that" {
+  with_stranded(["warn office Rice sesame"], () => {
+    expect ok("free office SESAME peanut egg") == """
+      replica at position 7, term 2
+      Soup  12.50  contains celery
+      1 dish free of sesame, peanut, egg
+      ! Rice may contain sesame: that warning was set aside (#1)
+
+      """
+
+    _ = ok("dismiss office 1 --anyway")
+    expect ok("free office sesame peanut egg") == """
+      replica at position 7, term 2
+      Rice   3.00  no warnings
+      Soup  12.50  contains celery
+      2 dishes free of sesame, peanut, egg
+      ! no dish has a warning for sesame: check the spelling
+
+      """
+  })
+}
+
+test "a listed dish keeps its may contain lines, and other stranded changes aren't mentioned" {
+  with_stranded(
+    ["warn office Rice sesame", "warn office Satay fish", "price office Soup 9"],
+    () => {
+      expect ok("free office peanut eg egg") == """
+        replica at position 7, term 2
+        Rice   3.00  no warnings
+        Soup  12.50  contains celery
+        2 dishes free of peanut, eg, egg
+        ! no dish has a warning for eg: check the spelling
+        ! Rice may contain sesame: that warning was set aside (#1)
+
+        """
+    },
+  )
+}
+
+test "a stranded dish's warning is shown, and rules out a dish that's added under a matching name" {
+  with_stranded(["add office 'Nut roast' 9 almond"], () => {
+    if each(false, true) { run_all(["add till 'NUT  ROAST' 9", "ship till office"]) }
+    expect ok("free office almond peanut egg celery").lines()[1..] == [
+      "Rice  3.00  no warnings",
+      "1 dish free of almond, peanut, egg, celery",
+      "! Nut roast may contain almond: that warning was set aside (#1)",
+    ]
+  })
+}
+
 test "free needs an allergen, and refuses those that warn does" {
   with_till(() => {
     for allergens in ["", "''", "egg ' '", "\u{200b}", "pea\u{1b}nut", "peanut,egg"] {
@@ -145,4 +204,20 @@ test "a dish that reads the same as one with the allergen is left out too" {
   state = state_after([added(first, ["peanut"]), added(second, []), added("Rice", [])])
   expect answer(state, ["peanut"]).dishes.keys() == ["Rice"]
   expect answer(state, ["egg"]).dishes.size == 3
+}
+
+test "a set-aside warning with a comma rules its dish out for each allergen" {
+  var state = state_after([added("Tart", [])])
+  shared = state.position
+  stamp = Stamp { id: 2, time: Clock.now() }
+  warned = state.edit_dish("Tart", :warn(["egg, milk"]), stamp) else panic("the warning is new")
+  _ = state.follow(Fork {
+    shared,
+    ours: [warned],
+    theirs: [shared.next_entry(2, stamp, :promoted)],
+  })
+
+  found = answer(state, [each("egg", "milk")])
+  expect found.dishes.is_empty() and found.unknown.is_empty()
+  expect found.missing == [MissingWarning { number: 1, dish: "Tart", allergen: "egg, milk" }]
 }

@@ -118,6 +118,7 @@ pub fn free_text(state: State, answer: Answer) -> Text {
   var text = heading(state) + dish_table(answer.dishes)
   text.add("{answer.dishes.size.with_noun("dish", "dishes")} free of {listed(answer.allergens)}\n")
   for allergen in answer.unknown { text.add(spelling_line(allergen)) }
+  for warning in answer.missing { text.add(warning_line(warning)) }
   text
 }
 
