@@ -300,9 +300,15 @@ fn Site.expected_menu(self) -> List<Text> {
     lines.push("! {count} for the manager to read")
   }
 
+  lines + @may_contain_lines((_, _) => true)
+}
+
+fn Site.may_contain_lines(self, is_wanted: fn(Food, Allergen) -> Bool) -> List<Text> {
+  var lines = List<Text>()
   for change in @set_aside {
+    food = change.made.act.food
     for allergen in change.made.warnings {
-      if @warns(change.made.act.food, allergen) { continue }
+      if @warns(food, allergen) or not is_wanted(food, allergen) { continue }
       warning = "{change.made.after.name} may contain {allergen.name}"
       lines.push("! {warning}: that warning was set aside (#{change.number})")
     }
@@ -311,9 +317,45 @@ fn Site.expected_menu(self) -> List<Text> {
   lines
 }
 
+// Whether the dish has the warning, or a change that gave it one is set aside.
+fn Site.may_harm(self, food: Food, allergen: Allergen) -> Bool {
+  @warns(food, allergen)
+    or @set_aside.any(change => change.made.act.food == food and change.made.warnings.has(allergen))
+}
+
+fn Site.expected_free(self, typed: [Allergen]) -> List<Text> {
+  var named = List<Allergen>()
+  for allergen in typed { named.push_unique(allergen) }
+
+  var lines = copy @expected_menu()[..1], safe = List<Food>()
+  for food in Food.all {
+    dish = @served(food) else continue
+    if named.any(allergen => @may_harm(food, allergen)) { continue }
+    safe.push(food)
+    lines.push("{dish.name} {dish.price}.00 {dish.warnings()}")
+  }
+
+  lines.push("{safe.size} {if safe.size == 1 { "dish" } else { "dishes" }} free of {listed(named)}")
+  for allergen in named {
+    if Food.all.any(food => @may_harm(food, allergen)) { continue }
+    lines.push("! no dish has a warning for {allergen.name}: check the spelling")
+  }
+
+  lines + @may_contain_lines((food, allergen) => safe.has(food) or named.has(allergen))
+}
+
+fn unpadded(output: Str) -> List<Text> { output.lines().map(line => line.words().list().join(" ")) }
+
+// Asks about one to three allergens, which may repeat.
+fn expect_free_match(folder: Folder, site: Site, serial: Int) {
+  var rng = random.new(u64(serial))
+  typed = List.filled_by(1 + rng.below(3), _ => random_allergen(edit rng))
+  words = typed.map(allergen => Case.all[rng.below(2)].typed(allergen.name))
+  expect unpadded(ok("free {folder.name} {words.join(" ")}")) == site.expected_free(typed)
+}
+
 fn expect_match(folder: Folder, site: Site) {
-  shown = ok("menu {folder.name}").lines().map(line => line.words().list().join(" "))
-  expect shown == site.expected_menu()
+  expect unpadded(ok("menu {folder.name}")) == site.expected_menu()
 
   if site.set_aside.is_empty() { return }
   lines = site.set_aside.map(change => "#{change.number} {change.made.place}: {change.made.what}")
@@ -400,6 +442,7 @@ fn compare(steps: [Step]) -> Tally {
       folder = take_step(edit sites, step, index + 1)
       site = sites[Int(folder)]
       expect_match(folder, site)
+      expect_free_match(folder, site, index)
       recoveries_undone += recoveries[Int(folder)].count(record => not site.history.has(record))
     }
 

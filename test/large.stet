@@ -48,6 +48,7 @@ fn main() {
   run("{program} add a Satay 8.50 peanut", "position {shared + 2},")
   run("{program} ship a b", "shipped 1 entry")
   run("{program} menu b", "contains peanut")
+  run("{program} free b peanut", "1,000 dishes free of peanut")
   run("{program} log b", "Satay: added")
 
   add_changes("a", stranded, "sesame")
@@ -55,6 +56,9 @@ fn main() {
   add_changes("b", stranded, "fish")
   run("{program} ship b a", "undid and set aside {stranded.with_commas()} stranded changes")
   run("{program} menu a", "! Dish 999 may contain sesame")
+  run("{program} free a sesame", "1 dish free of sesame")
+  slips = List.filled_by(stranded, index => "slip{index}")
+  run("{program} free a {exec.any_argument(slips)}", "! Dish 999 may contain sesame")
   run("{program} stranded a", "#{stranded} ")
   run("{program} dismiss a 1 --anyway", "{(stranded - 1).with_commas()} stranded changes left")
   run("{program} check a", "matches the log at position {shared + stranded + 3}, term 2")
