@@ -214,6 +214,8 @@ pub fn dismiss(folder: Path, numbers: [Size], anyway: Bool) -> Text {
 pub fn show_menu(folder: Path) -> Text { report.menu_text(store.open(folder).state()) }
 
 pub fn show_free(folder: Path, allergens: [Text]) -> Text {
+  claim never uses files except [files.read]
+
   snapshot = store.open(folder)
   report.free_text(snapshot.state(), free.answer(snapshot.state(), allergens))
 }

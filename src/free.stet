@@ -1,5 +1,5 @@
 // Which dishes a guest can have, given the allergens that they have to avoid.
-import ./menu { Dish }
+import ./menu { Dish, has_name, mentions }
 import ./names
 import ./state { MissingWarning, State }
 
@@ -19,43 +19,137 @@ fn distinct(allergens: [Text]) -> List<Text> {
   kept
 }
 
-// An older build may have saved "egg, milk" as one warning, which a menu shows just like two.
-fn keys_in(warning: Str) -> List<Text> { warning.split(',').map(part => names.key(part)) }
+// The keys of the allergens that a warning stands for. An older build may have saved "egg, milk" as
+// one warning, which a menu shows just like two.
+fn keys_in(warning: Str) -> List<Text> {
+  claim every key: Text { result.has(key) == stands_for(warning, key) }
+
+  [names.key(warning)] + warning.split(',').list().map(part => names.key(part))
+}
 
 fn is_avoided(warning: Str, avoided: Set<Text>) -> Bool {
+  claim result == is_about(warning, avoided)
+
   keys_in(warning).any(key => avoided.has(key))
 }
 
-// The menu says that the dish contains this, or that it may.
-data Warning { dish: Text, allergen: Text }
+// Dishes are ruled out by key. A stranded change may spell one another way, and an older copy may
+// list two that a waiter can't tell apart.
+fn ruled_out(dishes: Map<Text, Dish>, missing: [MissingWarning], avoided: Set<Text>) -> Set<Text> {
+  claim every key: Text { result.has(key) == is_risky(key, avoided, dishes, missing) }
 
-fn shown_warnings(dishes: Map<Text, Dish>, missing: [MissingWarning]) -> List<Warning> {
-  var shown = missing.map(warning => Warning { dish: warning.dish, allergen: warning.allergen })
+  var keys = Set<Text>()
   for name, dish in dishes {
-    for allergen in dish.allergens { shown.push(Warning { dish: name, allergen }) }
+    if dish.allergens.any(warning => is_avoided(warning, avoided)) { keys.add(names.key(name)) }
   }
 
-  shown
+  for warning in missing {
+    if is_avoided(warning.allergen, avoided) { keys.add(names.key(warning.dish)) }
+  }
+
+  keys
+}
+
+// A listed dish keeps its lines for other allergens too, or its row would seem to be the whole
+// truth.
+fn worth_showing(
+  missing: [MissingWarning],
+  listed: Map<Text, Dish>,
+  avoided: Set<Text>,
+) -> List<MissingWarning> {
+  claim every warning in missing {
+    result.has(warning)
+      == (is_about(warning.allergen, avoided)
+        or any name, _ in listed { names.key(name) == names.key(warning.dish) })
+  }
+
+  keys = keys_of(listed.keys())
+  prove every name, _ in listed { listed.keys().has(name) and keys.has(names.key(name)) }
+  prove every key in keys {
+    any name, _ in listed { names.key(name) == key }
+  }
+
+  missing.filter(
+    warning => is_avoided(warning.allergen, avoided) or keys.has(names.key(warning.dish))
+  )
+}
+
+// Returns the allergens that no dish contains, or may contain.
+fn unknown_among(
+  allergens: [Text],
+  dishes: Map<Text, Dish>,
+  missing: [MissingWarning],
+) -> List<Text> {
+  var known = Set<Text>()
+  for _, dish in dishes {
+    for warning in dish.allergens { known.extend(keys_in(warning)) }
+  }
+
+  for warning in missing { known.extend(keys_in(warning.allergen)) }
+  allergens.filter(allergen => not known.has(names.key(allergen)))
+}
+
+fn keys_of(typed: [Text]) -> Set<Text> {
+  claim every key: Text {
+    result.has(key) == any name in typed { names.key(name) == key }
+  }
+
+  Set.of(typed.map(name => names.key(name)))
 }
 
 pub fn answer(state: State, named: [Text]) -> Answer {
-  avoided = Set.of(named.map(allergen => names.key(allergen)))
+  // It lists the menu's own dishes, and just those that aren't risky.
+  claim every name, dish in result.dishes { state.menu.dish(name) == dish }
+  claim every name, _ in state.menu.dishes {
+    result.dishes.has(name)
+      == not is_risky(names.key(name), keys_of(named), state.menu.dishes, state.missing_warnings())
+  }
+
+  // No guest is offered a dish that contains their allergen, or that may.
+  claim every _, dish in result.dishes, allergen in named { not mentions(dish, allergen) }
+  claim every name, _ in result.dishes, warning in state.missing_warnings() {
+    if names.key(warning.dish) == names.key(name) { not has_name(named, warning.allergen) }
+  }
+
+  // It keeps each "may contain" that's for a named allergen or a listed dish.
+  claim every warning in state.missing_warnings() {
+    result.missing.has(warning)
+      == (is_about(warning.allergen, keys_of(named))
+        or any name, _ in result.dishes { names.key(name) == names.key(warning.dish) })
+  }
+
+  avoided = keys_of(named)
   all_missing = state.missing_warnings()
-  shown = shown_warnings(state.menu.dishes, all_missing)
-  matching = shown.filter(warning => is_avoided(warning.allergen, avoided))
-
-  // Dishes are ruled out by key. A stranded change may spell one another way, and an older copy may
-  // list two that a waiter can't tell apart.
-  ruled_out = Set.of(matching.map(warning => names.key(warning.dish)))
-  dishes = state.menu.dishes.filter((name, _) => not ruled_out.has(names.key(name)))
-
-  listed = Set.of(dishes.map((name, _) => names.key(name)))
-  missing = all_missing.filter(warning => {
-    is_avoided(warning.allergen, avoided) or listed.has(names.key(warning.dish))
-  })
-
+  risky = ruled_out(state.menu.dishes, all_missing, avoided)
+  dishes = state.menu.dishes.filter((name, _) => not risky.has(names.key(name)))
+  missing = worth_showing(all_missing, dishes, avoided)
   allergens = distinct(named)
-  found = Set.of(matching.flat_map(warning => keys_in(warning.allergen)))
-  unknown = allergens.filter(allergen => not found.has(names.key(allergen)))
+  unknown = unknown_among(allergens, state.menu.dishes, all_missing)
   Answer { allergens, dishes, unknown, missing }
+}
+
+// The rest of this file defines the terms that claims use.
+
+// Whether the warning has this key, or a part of it between commas does.
+spec fn stands_for(warning: Str, key: Str) -> Bool {
+  names.key(warning) == key or any part in warning.split(',').list() { names.key(part) == key }
+}
+
+spec fn is_about(warning: Str, avoided: Set<Text>) -> Bool {
+  any key in avoided { stands_for(warning, key) }
+}
+
+// Whether the menu says that a dish with this key contains one of the allergens, or may.
+spec fn is_risky(
+  key: Str,
+  avoided: Set<Text>,
+  dishes: Map<Text, Dish>,
+  missing: [MissingWarning],
+) -> Bool {
+  (any name, dish in dishes {
+    names.key(name) == key and any warning in dish.allergens { is_about(warning, avoided) }
+  })
+    or any warning in missing {
+      names.key(warning.dish) == key and is_about(warning.allergen, avoided)
+    }
 }

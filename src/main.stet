@@ -90,6 +90,9 @@ fn run(command: Command) -> Text {
   // Only `dismiss` can save a stranded list that has lost a change which the history lacks.
   claim if command is not :dismiss(_, _, _) { store.Writer.commit_in_place never called }
 
+  // Asking what's free of an allergen changes nothing.
+  claim if command is :free(_, _) { store.Writer.commit never called }
+
   match command {
     :init(dir) => commands.init(dir.path())
     :add(dir, dish, price, allergens) => edit_dish(dir, dish, :add(price, allergens_of(allergens)))

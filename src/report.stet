@@ -115,6 +115,8 @@ pub fn menu_text(state: State) -> Text {
 }
 
 pub fn free_text(state: State, answer: Answer) -> Text {
+  claim every warning in answer.missing { result.contains(warning_line(warning)) }
+
   var text = heading(state) + dish_table(answer.dishes)
   text.add("{answer.dishes.size.with_noun("dish", "dishes")} free of {listed(answer.allergens)}\n")
   for allergen in answer.unknown { text.add(spelling_line(allergen)) }
