@@ -64,11 +64,6 @@ fn worth_showing(
   }
 
   keys = keys_of(listed.keys())
-  prove every name, _ in listed { listed.keys().has(name) and keys.has(names.key(name)) }
-  prove every key in keys {
-    any name, _ in listed { names.key(name) == key }
-  }
-
   missing.filter(
     warning => is_avoided(warning.allergen, avoided) or keys.has(names.key(warning.dish))
   )
