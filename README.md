@@ -57,6 +57,18 @@ shows as "may contain", unless you add `--anyway`.
 Update every terminal before you use `recover`. Copies that older builds wrote still open, but an
 older build can't read a recovery, and takes it for damage.
 
+To tell a guest what they can have, use `free DIR ALLERGEN...` on any copy. It lists the dishes that
+have no warning for any of those allergens. `menulog free till peanut eggs` prints:
+
+    primary at position 5, term 2
+    Soup  4.00  contains celery
+    1 dish free of peanut, eggs
+    ! no dish has a warning for eggs: check the spelling
+
+Case and spacing don't matter, but `nuts` isn't `tree nuts`, so heed the line about spelling. A dish
+that `menu` says "may contain" one of the allergens is left out too. The answer ends with `menu`'s
+"may contain" lines for those allergens, and for the dishes that are listed.
+
 The other commands are `price`, `unwarn`, `remove`, `log` and `check` (see `menulog --help`). Each
 promotion starts a new *term*, and only a later term can have a copy undo anything.
 
@@ -89,14 +101,14 @@ the end of its `log` that the healthy copy lacks.
 An edit rewrites the checkpoint, and a shipment reads only the entries in which two copies differ.
 With 1,000 dishes and 200,000 entries, an edit or a small shipment took about 3 ms, and a new replica
 0.4 s and 150 MB of memory. A promotion took 0.2 s, nearly all of it for the check. Recovering 20,000
-changes took 0.3 s. If they're all for dishes that aren't listed, `recover`, `menu` and `dismiss` each
-take about 3 s.
+changes took 0.3 s. If they're all for dishes that aren't listed, `recover`, `menu`, `free` and `dismiss`
+each take about 3 s.
 
 ## Limits
 
 - A set-aside warning never goes back on the menu by itself. Only the copy that set it aside shows it,
   until it's recovered, entered again or dismissed. A `ship` that's repeated after a kill doesn't list
-  it again, so read `stranded`.
+  it again, so read `stranded`. On any other copy, `free` lists the dish as free of it.
 - If an older build set a change aside and later brought it back, the change stays on the stranded
   list until you dismiss it. `recover` says "already recovered".
 - Repeating a `recover` that finished may recover more, since the held changes are judged afresh.
@@ -132,9 +144,13 @@ Of a copy's state in memory:
   That it reads back far enough is only tested.
 - A menu's text has a "may contain" line for each warning that a stranded change added and the dish
   now lacks. The list that those lines are made from has no others.
+- `free` picks just the dishes for which the menu has no named allergen, as "contains" or as "may
+  contain", under that name or one that matches. It keeps each "may contain" line that's for a named
+  allergen or a dish that it picks. Printing those dishes is only tested.
 
 Of what any command saves, including one that's added later:
 - Only a commit writes to a copy's files. A command makes one at most, and fails if that does.
+  `free` makes none.
 - A commit's entries lead one by one to its position. If the menu was the one that the copy's whole
   history gave, it's the one that the new history gives.
 - Entries leave a history only for a later term, and the same commit sets their changes aside. A
@@ -173,8 +189,9 @@ rivals if the one in the earlier term has a promotion of its own, since only a p
 - That commands which run at the same time act as if they took turns, apart from opposite choices.
 - Which names match, that an allergen is shown in the letters that were typed, and that one with a
   comma is refused.
+- Which allergens `free` names in its count, and whose spelling it queries.
 - That copies which an older build wrote still work.
 - That a command line becomes the right edit, that a command which is allowed gets as far as its
   commit, and the wording and printing of its output. Random edits, shipments, failovers and
   recoveries among three copies are compared with a plain model, with several allergens at once and
-  in either case.
+  in either case. So are `menu` and `free` after each step.
