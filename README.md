@@ -101,14 +101,14 @@ the end of its `log` that the healthy copy lacks.
 An edit rewrites the checkpoint, and a shipment reads only the entries in which two copies differ.
 With 1,000 dishes and 200,000 entries, an edit or a small shipment took about 3 ms, and a new replica
 0.4 s and 150 MB of memory. A promotion took 0.2 s, nearly all of it for the check. Recovering 20,000
-changes took 0.3 s. If they're all for dishes that aren't listed, `recover`, `menu`, `free` and `dismiss`
-each take about 3 s.
+changes took 0.3 s. If they're all for dishes that aren't listed, `recover`, `menu`, `free` and
+`dismiss` each take about 3 s.
 
 ## Limits
 
 - A set-aside warning never goes back on the menu by itself. Only the copy that set it aside shows it,
   until it's recovered, entered again or dismissed. A `ship` that's repeated after a kill doesn't list
-  it again, so read `stranded`. On any other copy, `free` lists the dish as free of it.
+  it again, so read `stranded`. On any other copy, `free` can't know of it, and lists the dish.
 - If an older build set a change aside and later brought it back, the change stays on the stranded
   list until you dismiss it. `recover` says "already recovered".
 - Repeating a `recover` that finished may recover more, since the held changes are judged afresh.
