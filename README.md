@@ -125,46 +125,59 @@ Of a copy's state in memory:
 - A replica refuses edits. A primary takes any warning for a dish that it lists, under any name that
   matches. An edit takes off a warning only if it names that warning and its dish, or removes the
   dish.
-- The search for where two histories parted returns a position that both logs lead on from, with no
-  entry in common after it.
-- If both copies' menus match their logs, one that's only behind, or that meets a later term of the
-  same menu, does follow, unless that's a rival which wasn't chosen over it. It then has the other's
-  dishes. Each of the five objections (unrelated, earlier term, behind, same term, undecided rivals)
-  is given in just its own case, and changes nothing.
+- `ship` finds exactly where two histories parted: both lead on from there, and share no later entry.
+- If both copies' menus match their logs, the target of a shipment takes on the source's dishes
+  whenever it's only behind. It also does if the source is in a later term of the same menu, unless
+  that's a rival which wasn't chosen over it.
+- A shipment is refused for one of five reasons: a different menu, an earlier term, a source that's
+  behind, different histories in one term, or undecided rivals. Each is given in just its own case,
+  and changes nothing.
 - The changes that are undone are set aside, each once and in order, and nothing else is. For a
-  recovery, that's its original. No two share a number, and no number is reused. Following and
-  recovering close just the changes that the new entries have or recover.
-- `dismiss` drops just those that it names, and without `--anyway`, none that shows as "may contain".
-- A warning that goes while following was either taken off by an entry that arrived, or added by an
+  recovery, that's its original. No two share a number, and no number is reused. `ship` and `recover`
+  close just the changes that their new entries have or recover.
+- A warning that goes in a shipment was either taken off by an entry that arrived, or added by an
   undone change that's now set aside or closed.
+- `dismiss` drops just the changes that it names, and without `--anyway`, none that shows as "may
+  contain".
 - Each entry that `recover` commits is the recovery of one of FROM's stranded changes, and leaves its
   dish with every warning that the change added. It takes off no warning and no dish unless that
   change was approved.
-- `recover` makes no change twice, and none that the entries it read from the primary have or recover.
-  That it reads back far enough is only tested.
-- A menu's text has a "may contain" line for each warning that a stranded change added and the dish
-  now lacks. The list that those lines are made from has no others.
-- `free` picks just the dishes for which the menu has no named allergen, as "contains" or as "may
-  contain", under that name or one that matches. It keeps each "may contain" line that's for a named
-  allergen or a dish that it picks. Printing those dishes is only tested.
+- One run of `recover` makes no change twice, and none that it finds in the primary's history, even
+  as a recovery. That it reads enough of that history, and so never repeats an earlier run's work, is
+  only tested.
+- `menu` has a "may contain" line for each warning that a stranded change added and the dish now
+  lacks. No other warning counts as "may contain".
+- `free` picks just the dishes that neither contain nor may contain a named allergen, as far as that
+  copy knows. Dishes whose names match count as one. It keeps each "may contain" line that's for a
+  named allergen or a dish that it picks.
 
 Of what any command saves, including one that's added later:
 - Only a commit writes to a copy's files. A command makes one at most, and fails if that does.
   `free` makes none.
-- A commit's entries lead one by one to its position. If the menu was the one that the copy's whole
-  history gave, it's the one that the new history gives.
-- Entries leave a history only for a later term, and the same commit sets their changes aside. A
-  stranded change goes, even at once, only if that commit's entries have it or its recovery, or by
+- A commit's entries lead one by one to its position. If the menu matched the copy's whole history
+  before, it matches the new history.
+- Entries leave a history only for a later term, and the same commit sets their changes aside.
+- A change leaves the stranded list only if the commit's entries have it or its recovery, or by
   `dismiss`, which changes nothing else.
 - Promotions leave a history only if an entry that arrives records a choice over the latest of them.
 - A commit syncs the log before it saves the checkpoint for its new entries.
 
-Without `--anyway`, `promote` neither commits nor succeeds unless `check`'s replay has passed.
+Without `--anyway`, `promote` neither commits nor succeeds unless `check`'s replay has passed. That
+the replay catches damage is only tested.
 
-The proofs stop at the files: they cover the state and entries that a commit is given, and not the
-bytes that it writes or that are read back. They also take two entries with the same number, term and
-random 63-bit id to be the same entry, with the same history before it. They count two copies as
-rivals if the one in the earlier term has a promotion of its own, since only a promotion starts a term.
+These rules share some gaps:
+- **The proofs stop at the files.** They cover the state and entries that a commit is given, and not
+  the bytes that it writes or that are read back. So surviving a kill or a power cut is only tested.
+- **They assume that a folder still holds the copy that the command read.** Nothing checks that. If
+  you replace a folder while a command is writing to it, the new copy can be overwritten and lose
+  warnings, with nothing set aside (see REVIEWS.md).
+- **Which names match is only tested,** and a Turkish ı or i doesn't match its capital, I or İ.
+- **Reading the command line and printing the answer are only tested.** That includes passing on the
+  allergens and approvals that you type, the dishes and warnings that `menu` and `free` print, and the
+  words of a "may contain" line.
+- The proofs take two entries with the same number, term and random 63-bit id to be the same entry,
+  with the same history before it. They also assume that only a promotion starts a term, and so count
+  two copies as rivals if the one in the earlier term has a promotion that the other lacks.
 
 ## What's checked as it runs
 
