@@ -81,3 +81,62 @@ Each of these follows a ticket, README.md or NOTES.md, but could hurt a guest. A
   Blank and non-UTF-8 allergens, and odd and huge prices.
 - 1,000 dishes with 200,000 entries and 2,000 stranded dishes, and 20,000 allergens in one `free`.
   Nothing took over 2 s.
+
+## 2027-01-06, second review, at a4ce8c0
+
+No new bug was found. The code hasn't changed since the review above, so its two bugs still stand.
+
+### For the owner to decide
+
+Each of these was tried, worst first. The first four follow a ticket or NOTES.md, but could hurt a
+guest.
+
+- **After two failovers, the stranded list can be in the opposite order to the edits,** and `recover`
+  follows the list. Here it puts a dish back without its peanut warning, and needs no approval:
+
+      menulog init office; menulog ship office bar
+      menulog add office Cake 5; menulog ship office till
+      menulog warn office Cake peanut
+      menulog promote till; menulog ship till office              # #1 is the warning
+      menulog promote bar --over till; menulog ship bar office    # #2 is the dish
+      menulog recover office bar
+      menulog ship bar till; menulog free till peanut
+
+  `recover` holds #1 as `not on the menu`, and then adds Cake. `free` on bar and till lists it with
+  `no warnings`, until a second `recover` is run and shipped. Likewise, `unwarn` and then `warn` can be
+  stranded as #2 and #1. One `recover --approve 2` then leaves the dish without the warning, and
+  shipping closes both.
+- **Approving a removal can bring the dish back without the new primary's warning.** Strand
+  `remove Satay` (#1) and `add Satay 6 soy` (#2), and warn of peanut on the new primary. The held line
+  for #1 says `removed (was 5.00, no warnings)`, with no word of peanut. If the first `recover` has
+  `--approve 1`, its output does name peanut, but Satay ends up listed with soy alone.
+- **A `warn` that succeeded on a replaced primary can go without a trace.** Satay contains peanut, and
+  the new primary takes that off. The old one is then told `warn Satay peanut`, and says that it's
+  `already that way`. When it returns, Satay has `no warnings`, and nothing is set aside.
+- **Greek capitals and Japanese widths don't match.** Greek drops its accents in capitals, so σουσάμι
+  (sesame) is ΣΟΥΣΑΜΙ, and `free DIR σουσάμι` lists a dish that was warned of that. It's the same for
+  エビ (shrimp) and the half-width ｴﾋﾞ, and for `egg` and `ｅｇｇ`. There's no line about spelling if
+  another dish has the typed form.
+- **`ship` gives up on a source whose folder can't be synced.** With that call made to fail as on a
+  read-only disk (`EROFS`, by strace), it says `the disk is read-only`, though the files can be read.
+  A failed primary's disk may be in that state, just when its last changes are wanted.
+- **README.md's "about 3 s" doesn't hold for every case that it describes.** With 1,000 dishes and
+  20,000 stranded `add`s of different dishes, `recover` took 34 s for names like "Dish 7". For names
+  like "Bún thịt nướng chả giò đặc biệt 7", it was stopped after 280 s, and `menu` and `free` took 30 s
+  each. It isn't counted as a bug, as no restaurant strands so many: with 2,000, the slowest took 4 s.
+
+### What else was tried, with no bug found
+
+- A kill, `EIO`, `ENOSPC`, `EINTR` and `EACCES` at each file system call of twelve command lines, by
+  strace, in about 6,400 runs. They included `init`, a first shipment, a return, `promote --over`,
+  `recover`, `dismiss`, and a log with a torn end. Each was all or nothing, gave no false success, and
+  came right when it was repeated.
+- Limits on file size and open files, closed output streams, and output appended to a copy's own `log`.
+- 45,000 random steps on four copies, by this build and four older ones (65594b3, 88b3ad5, 4356ca2 and
+  4554ac6) in turn and mixed, with look-alike dishes, commas and invisible names. No change was lost or
+  made twice, `check` passed, and `recover` took nothing off without approval.
+- Every Unicode character that `add` accepts, in a dish and an allergen, through setting aside,
+  recovering, shipping and `check`.
+- Odd command lines: names that look like options, empty paths, a file as the folder, repeated options,
+  and numbers out of range.
+- 200,000 stranded price changes. Each command took 1.5 s at most, but dismissing 2,000 took 7 s.
