@@ -210,6 +210,16 @@ pub fn Writer.commit(take self, take state: State, entries: [Entry], undone: [En
   claim before save_checkpoint(_, saved) { saved.state.is_empty() or io.Appender.sync returned _ }
   claim before io.Appender.sync(_) { io.Appender.add returned _ }
 
+  // It writes only through a folder that's open. By now, a path may lead to another copy.
+  claim never uses files except [
+    files.read,
+    io.Folder.save,
+    io.Folder.open_appender,
+    io.Appender.cut_to,
+    io.Appender.add,
+    io.Appender.sync,
+  ]
+
   folder = @snapshot.folder
   before = @snapshot.checkpoint
 
@@ -244,6 +254,7 @@ pub fn Writer.commit_in_place(take self, take state: State) {
   }
 
   claim if succeeds { save_checkpoint returned _ }
+  claim never uses files except [files.read, io.Folder.save]
 
   save_checkpoint(@snapshot.folder, Checkpoint { ..@snapshot.checkpoint, state })
 }
