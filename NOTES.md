@@ -32,6 +32,7 @@
     and whenever a command is killed and repeated. A `recover` happens entirely or not at all.
 11. `free` never lists a dish that `menu` says contains a named allergen, or may contain one.
 12. `free` changes nothing in a copy.
+13. A command never overwrites a copy other than the one that it read.
 
 ## Other rules that a user would notice
 - Dish names and allergens are free text, and are matched without regard to case, to the kind or
@@ -76,4 +77,5 @@
 - `dismiss` reports a number that the copy never gave before it objects to a "may contain".
 - A set-aside warning that was entered again shows as "may contain" once more if it's later taken off
   or its dish is removed, until its stranded change is closed or dismissed.
+- A folder may be a link. So may `log` and `checkpoint`, but only to files within their folder.
 - A folder that has a `log` but no `checkpoint` counts as damaged, and is never written to.

@@ -94,6 +94,10 @@ id and a link to the one before it. A promotion also names any that it was chose
 recovery has its original change. `checkpoint` has the menu, its position and the stranded changes,
 and replacing it is what commits a command. An undone entry leaves the history but stays in `log`.
 
+A command writes only to the copy that it read. If you move, remake or relink the folder meanwhile, it
+changes nothing and exits with 3. If that's just as it commits, the change may go to the copy that you
+moved away. If it's just as it reads, it may report damage that isn't there, so run it again.
+
 To replace a damaged copy, ship a healthy one to a new folder. Nothing is set aside for you then, so
 keep the old folder until you've read any stranded changes in its `checkpoint`, and any changes at
 the end of its `log` that the healthy copy lacks.
@@ -114,6 +118,8 @@ changes took 0.3 s. If they're all for dishes that aren't listed, `recover`, `me
 - Repeating a `recover` that finished may recover more, since the held changes are judged afresh.
 - Entries past the checkpoint count as an unfinished command, and the next commit cuts them off. So
   don't put back an old `checkpoint` by itself: later warnings go without a word, and `check` passes.
+- Replace a copy by its whole folder. If you copy files into a folder while a command is writing there,
+  it notices a new `checkpoint`, but can miss one that arrives in the instant of its commit.
 - A hand-made copy of a primary stays a primary, and takes edits, until it receives an entry. Editing
   one that's made of hard links (`cp -al`) damages the original's log. So make terminals with `ship`.
 - Two opposite choices that are made at the same moment may tie, and `ship` then asks again.
@@ -153,7 +159,7 @@ Of a copy's state in memory:
 
 Of what any command saves, including one that's added later:
 - Only a commit writes to a copy's files. A command makes one at most, and fails if that does.
-  `free` makes none.
+  `free` makes none. A commit writes only through a folder that's already open, and never by a path.
 - A commit's entries lead one by one to its position. If the menu matched the copy's whole history
   before, it matches the new history.
 - Entries leave a history only for a later term, and the same commit sets their changes aside.
@@ -168,9 +174,7 @@ the replay catches damage is only tested.
 These rules share some gaps:
 - **The proofs stop at the files.** They cover the state and entries that a commit is given, and not
   the bytes that it writes or that are read back. So surviving a kill or a power cut is only tested.
-- **They assume that a folder still holds the copy that the command read.** Nothing checks that. If
-  you replace a folder while a command is writing to it, the new copy can be overwritten and lose
-  warnings, with nothing set aside (see REVIEWS.md).
+- **They assume that the open folder holds the copy that the command read.** That's checked as it runs.
 - **Which names match is only tested,** and a Turkish ı or i doesn't match its capital, I or İ.
 - **Reading the command line and printing the answer are only tested.** That includes passing on the
   allergens and approvals that you type, the dishes and warnings that `menu` and `free` print, and the
@@ -184,6 +188,8 @@ These rules share some gaps:
 - Whatever a command reads has to pass its checksum, and each entry has to be at the position that
   led to it. Every command reads the checkpoint and the log's last entry, but only `log`, `check`,
   `promote` and a first shipment read the whole history.
+- Before a commit opens the log or saves a checkpoint, the folder has to be at its path still, with the
+  checkpoint that was read.
 - A checkpoint's stranded numbers have to go up, and stay within the count of those ever given.
 - A recovery has to be for its original's dish, and can't add a warning that the original didn't.
 - Each change that's applied or undone has to fit the menu. `check` replays them all, and compares
@@ -200,6 +206,8 @@ These rules share some gaps:
 - Which of the table's rows decides a change, when `recover` refuses, and that an undone recovery
   gives back its original's time, position and wording.
 - That commands which run at the same time act as if they took turns, apart from opposite choices.
+- That a command leaves alone a copy that takes its folder's place. The folder is moved, remade and
+  relinked before each file operation of each command that writes.
 - Which names match, that an allergen is shown in the letters that were typed, and that one with a
   comma is refused.
 - Which allergens `free` names in its count, and whose spelling it queries.

@@ -12,9 +12,11 @@ import ./store
 // A copy changes only by a commit, so what the two kinds of commit require holds for every command.
 claim never uses files except [
   files.read,
-  io.lock,
   io.sync,
   io.make_folders,
+  io.Folder.open_to_edit,
+  io.Folder.lock,
+  io.Folder.sync,
   store.Writer.commit,
   store.Writer.commit_in_place,
 ]
@@ -131,6 +133,7 @@ pub fn main() -> u8 {
       commands.Refused(refusal) => report_error(refused, refusal.reason)
       store.NoCopy(missing) => report_error(refused, "{missing.folder} has no menu")
       store.Damaged(damage) => report_error(storage_failed, damage.message())
+      store.Replaced(replaced) => report_error(storage_failed, replaced.message())
       state.Misfit(misfit) => report_error(storage_failed, misfit.message())
       commands.Unfit(unfit) => report_error(storage_failed, "{unfit.damage}. {last_resort}")
       io.Error(failure) => report_error(storage_failed, failure.unquoted())

@@ -2,6 +2,7 @@
 import file_details
 import io
 import sim
+import tasks
 import server/scenarios { CommandResult, run_command }
 import ./main
 import ./scene { copy_folder, files_of, ok, run_all, untimed }
@@ -135,5 +136,43 @@ test "whenever its folder is swapped, a command changes only the copy that it re
     }
 
     panic("the command never ended")
+  })
+}
+
+test "a command says so if its folder is swapped while it waits its turn" {
+  swap = each(Swap.moved, Swap.remade)
+  with_copies(() => {
+    var lock: io.Lock? = io.lock("bar/")
+    (_, outcome) = tasks.all(
+      () => {
+        _ = tasks.sleep(1s)
+        swap.make("bar", "old")
+        _ = lock.take()
+      },
+      () => run_command("warn bar Satay soy"),
+    )
+
+    stderr = "menulog: bar was moved or replaced while the command ran, so nothing was changed\n"
+    expect outcome == CommandResult { exit_code: 3, stderr }
+      and files_of("bar") == files_of("spare")
+  })
+}
+
+test "a linked folder is written to, and so are files that are linked within it" {
+  write = each(Write.all)
+  with_copies(() => {
+    for folder in ["plain", "real"] { write.prepare(folder) }
+    make_link("link", "real")
+    if not write.like.is_empty() {
+      io.make_folders("real/data")
+      for file in ["log", "checkpoint"] {
+        io.rename("real/{file}", "real/data/{file}")
+        make_link("real/{file}", "data/{file}")
+      }
+    }
+
+    run_all([write.on("plain"), write.on("link")])
+    expect contents("real") == contents("plain")
+    if not write.like.is_empty() { expect contents("real/data") == contents("plain") }
   })
 }

@@ -6,6 +6,7 @@
 // moment at which anything changes, so the menu and its position can't disagree. Bytes past the
 // checkpoint's entry belong to a commit that never finished, and the next commit cuts them off.
 // Bytes before that point are never touched again, so a reader needs no lock.
+import file_details
 import io
 import json { Json }
 import ./history { Entry, Position, has_consent, keeps_menu_true, lead }
@@ -23,8 +24,13 @@ Checkpoint is Json { is_saved = true }
 
 pub data NoCopy { folder: Text }
 pub data Damaged { folder: Text, detail: Text }
+pub data Replaced { folder: Text }
 
 pub fn Damaged.message(self) -> Text { "{@folder} is damaged: {@detail}" }
+
+pub fn Replaced.message(self) -> Text {
+  "{@folder} was moved or replaced while the command ran, so nothing was changed"
+}
 
 fn Checkpoint.log_size(self) -> Size {
   if @last is some(link) { link.at + link.size } else { 0 }
@@ -58,8 +64,9 @@ pub fn Cursor.step_back(edit self) -> Entry? {
   entry
 }
 
-// A copy as it was at one moment, whatever is committed to it later.
-pub type Snapshot { folder: Path, checkpoint: Checkpoint }
+// A copy as it was at one moment, whatever is committed to it later. `bytes` is the
+// checkpoint as it was on disk, if there was one.
+pub type Snapshot { folder: Path, checkpoint: Checkpoint, bytes: List<u8>? = none }
 
 pub fn Snapshot.state(self) -> read State { @checkpoint.state }
 
@@ -114,7 +121,7 @@ fn load(folder: Path) -> Snapshot {
   }
 
   // The log has to reach the position that the checkpoint records.
-  snapshot = Snapshot { folder, checkpoint }
+  snapshot = Snapshot { folder, checkpoint, bytes }
   var cursor = snapshot.cursor()
   _ = cursor.step_back()
   snapshot
@@ -134,18 +141,21 @@ pub fn open_to_ship(folder: Path) -> Snapshot {
   snapshot
 }
 
-// The right to commit to a copy once. Other writers wait until it's used or dropped.
-pub type Writer { pub readonly snapshot: Snapshot, lock: io.Lock }
+// The right to commit to a copy once. Other writers wait until it's used or dropped. It holds the
+// locked folder open, so its writes go there even if the path comes to lead somewhere else.
+pub type Writer { pub readonly snapshot: Snapshot, folder: io.Folder, lock: io.Lock }
 
-fn lock_and_load(folder: Path) -> Writer {
-  lock = io.lock("{folder}/") catch io.Error { reason: :missing, .. } {
-    fail NoCopy { folder: "{folder}" }
+fn lock_and_load(path: Path) -> Writer {
+  folder = io.Folder.open_to_edit(path) catch io.Error { reason: :missing, .. } {
+    fail NoCopy { folder: "{path}" }
   }
+
+  lock = folder.lock()
 
   // The last writer may have been killed before its checkpoint was durable. Nothing may be built on
   // that, or reported as already done, until it is.
-  io.sync(folder)
-  Writer { snapshot: load(folder), lock }
+  folder.sync()
+  Writer { snapshot: load(path), folder, lock }
 }
 
 pub fn open_to_write(folder: Path) -> Writer {
@@ -160,8 +170,29 @@ pub fn open_or_create(folder: Path) -> Writer {
   lock_and_load(folder)
 }
 
-fn save_checkpoint(folder: Path, checkpoint: Checkpoint) {
-  io.save("{folder}/checkpoint", seal.sealed(json.encode(checkpoint)))
+// An open folder follows no link, so this says where in the folder a linked file really is.
+fn Writer.real_name(self, file: Str) -> Text {
+  if @folder.stat(file)?.kind is not some(:link) { return file }
+  file_details.resolve_inside_text(@snapshot.folder, file, :follow)
+}
+
+// Someone who moves folders or files by hand takes no lock. So this fails unless the open folder is
+// still at its path, and has the checkpoint that was read.
+fn Writer.confirm_copy(self) {
+  is_in_place = io.stat(@snapshot.folder) is some(named)
+    and @folder.stat() is some(opened)
+    and named.is_same_file(opened)
+  name = @real_name("checkpoint")
+  found: List<u8>? = @folder.read(name) catch io.Error { reason: :missing, .. } { none }
+  if not is_in_place or found != @snapshot.bytes { fail Replaced { folder: "{@snapshot.folder}" } }
+}
+
+fn Writer.save_checkpoint(edit self, checkpoint: Checkpoint) {
+  bytes = seal.sealed(json.encode(checkpoint)).into_bytes()
+  name = @real_name("checkpoint")
+  @confirm_copy()
+  @folder.save(name, bytes)
+  @snapshot.bytes = bytes
 }
 
 // Finds the line of a position in this copy's history.
@@ -197,17 +228,20 @@ pub fn Writer.commit(take self, take state: State, entries: [Entry], undone: [En
   proved require has_consent(undone, entries)
 
   // It saves this state and no other, apart from marking an empty copy as begun.
-  claim before save_checkpoint(_, saved) {
+  claim before Writer.save_checkpoint(_, saved) {
     identical(saved.state, old state)
       or saved.state.is_empty() and (old self).snapshot.state().is_empty()
   }
 
   claim if succeeds {
-    last save_checkpoint(_, saved) returned _ and identical(saved.state, old state)
+    last Writer.save_checkpoint(_, saved) returned _ and identical(saved.state, old state)
   }
 
   // A checkpoint never gets ahead of what's durable in the log.
-  claim before save_checkpoint(_, saved) { saved.state.is_empty() or io.Appender.sync returned _ }
+  claim before Writer.save_checkpoint(_, saved) {
+    saved.state.is_empty() or io.Appender.sync returned _
+  }
+
   claim before io.Appender.sync(_) { io.Appender.add returned _ }
 
   // It writes only through a folder that's open. By now, a path may lead to another copy.
@@ -220,26 +254,29 @@ pub fn Writer.commit(take self, take state: State, entries: [Entry], undone: [En
     io.Appender.sync,
   ]
 
-  folder = @snapshot.folder
-  before = @snapshot.checkpoint
+  log_size = @snapshot.checkpoint.log_size()
 
   // With this, a log that has no checkpoint is always damage, and never a first commit that
   // crashed.
-  if before.state.is_empty() { save_checkpoint(folder, before) }
+  if @snapshot.state().is_empty() { @save_checkpoint(@snapshot.checkpoint) }
+
+  // The appender notices if the log is replaced from here on.
+  log_name = @real_name("log")
+  @confirm_copy()
+  var log = @folder.open_appender(log_name)
 
   var lines = "", last = @snapshot.link_to(entries[0].follows)
   for entry in entries {
     line = seal.sealed(json.encode(Line { entry, previous: last }))
-    last = Link { at: before.log_size() + lines.size, size: line.size }
+    last = Link { at: log_size + lines.size, size: line.size }
     lines.add(line)
   }
 
-  var log = io.open_appender("{folder}/log")
-  log.cut_to(before.log_size())
+  log.cut_to(log_size)
   log.add(lines)
   log.sync()
 
-  save_checkpoint(folder, Checkpoint { state, last })
+  @save_checkpoint(Checkpoint { state, last })
 }
 
 // Saves a state that's at the same position as before, and so has no new entries.
@@ -249,12 +286,12 @@ pub fn Writer.commit_in_place(take self, take state: State) {
   proved require state.only_drops_stranded(@snapshot.state())
 
   // It saves this state and no other, with the link that the copy had.
-  claim before save_checkpoint(_, saved) {
+  claim before Writer.save_checkpoint(_, saved) {
     identical(saved.state, old state) and saved.last == (old self).snapshot.checkpoint.last
   }
 
-  claim if succeeds { save_checkpoint returned _ }
+  claim if succeeds { Writer.save_checkpoint returned _ }
   claim never uses files except [files.read, io.Folder.save]
 
-  save_checkpoint(@snapshot.folder, Checkpoint { ..@snapshot.checkpoint, state })
+  @save_checkpoint(Checkpoint { ..@snapshot.checkpoint, state })
 }

@@ -62,3 +62,19 @@ test "a log that doesn't reach its checkpoint is damaged" {
   if each(true, false) { io.save("a/log", log[..log.size - 1]) } else { io.remove("a/log") }
   expect open("a") fails Damaged { .. }
 }
+
+test "files that are put into the folder after it was read aren't overwritten" {
+  start_copy()
+  writer = open_to_write("a")
+  var state = copy writer.snapshot.state()
+  for name in ["checkpoint", "log"] { io.save("a/{name}", "another copy's {name}") }
+
+  if each(true, false) {
+    entry = state.promote(stamp)
+    expect writer.commit(state, [entry]) fails Replaced { .. }
+  } else {
+    expect writer.commit_in_place(state) fails Replaced { .. }
+  }
+
+  for name in ["checkpoint", "log"] { expect io.read_text("a/{name}") == "another copy's {name}" }
+}
