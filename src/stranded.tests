@@ -132,3 +132,38 @@ test "recover reports damage that may hide a recovery, and isn't stopped by olde
     expect files_of("b") == before
   })
 }
+
+// Two failovers have left office with its later edits as its first stranded changes. bar has none
+// of the edits, and is the primary.
+fn with_two_failovers(earlier: [Str], later: [Str], story: fn()) {
+  scenarios.run(main.main, autostart: false, () => {
+    run_all(["init office", "add office Satay 8.50 peanut", "ship office bar"])
+    run_all(earlier)
+    _ = ok("ship office till")
+    run_all(later)
+    run_all(["promote till", "ship till office", "promote bar --over till", "ship bar office"])
+    story()
+  })
+}
+
+test "changes are recovered in the order that they were made, and listed by number" {
+  with_two_failovers(["add office Cake 5"], ["warn office Cake peanut"], () => {
+    expect ok("recover office bar").lines() == [
+      "#1 position 5, term 3: Cake: warning added: peanut (recovered)",
+      "#2 position 4, term 3: Cake: added at 5.00 (no warnings) (recovered)",
+      "2 recovered, 0 held",
+    ]
+  })
+}
+
+test "a warning is judged once more if a later change brings its dish back" {
+  with_stranded(["warn a Tart peanut", "remove a Tart", "add a Tart 6"], () => {
+    _ = ok("remove b Tart")
+    expect ok("recover a b").lines() == [
+      "#1 position 8, term 2: Tart: warning added: peanut (recovered)",
+      "#2 position 6, term 2: Tart: no change (recovered)",
+      "#3 position 7, term 2: Tart: added at 6.00 (no warnings) (recovered)",
+      "3 recovered, 0 held",
+    ]
+  })
+}
