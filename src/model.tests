@@ -39,7 +39,8 @@ data Served { name: Text, price: Int, allergens: List<Allergen> = [] }
 // it didn't have before.
 data Made {
   serial: Int,
-  place: Text,
+  term: Int,
+  position: Int,
   what: Text,
   act: Act,
   before: Served,
@@ -131,9 +132,21 @@ fn made_last(history: [Record], act: Act) -> Made {
     :remove => "removed (was {before.price}.00, {before.warnings()})"
   }
 
-  place = "position {history.size}, term {last.term}"
-  Made { serial: last.serial, place, what: "{after.name}: {what}", act, before, after, warnings }
+  Made {
+    serial: last.serial,
+    term: last.term,
+    position: history.size,
+    what: "{after.name}: {what}",
+    act,
+    before,
+    after,
+    warnings,
+  }
 }
+
+fn Made.place(self) -> Text { "position {@position}, term {@term}" }
+
+fn SetAside.order(self) -> (Int, Int, Int) { (@made.term, @made.position, @number) }
 
 fn Site.warns(self, food: Food, allergen: Allergen) -> Bool {
   @served(food) is some(dish) and dish.allergens.has(allergen)
@@ -222,40 +235,38 @@ fn verdict(made: Made, found: Served?, is_approved: Bool) -> Verdict {
   }
 }
 
+// Returns what the change's line says after its number.
+fn Site.judge(edit self, change: SetAside, approved: [Int], serial: Int) -> Text {
+  SetAside { number, made } = change
+  if @has_change(made) { return "already recovered" }
+
+  match verdict(made, @served(made.act.food), approved.has(number)) {
+    :held(why) => "held: {made.what} ({why})"
+    :does(what, leaves) => {
+      recovery = Recovery { made, leaves }
+      @history.push(Record { serial, term: @term(), act: made.act, recovery })
+      "position {@history.size}, term {@term()}: {what} (recovered)"
+    }
+  }
+}
+
 // Returns the lines that it prints, or none if it's refused.
 fn Site.recover(edit self, from: Site, approved: [Int], serial: Int) -> List<Text>? {
   if not @is_primary or approved.any(number => number > from.set_aside_ever) { return none }
   if from.history.any(record => not @history.has(record)) { return none }
 
-  var lines = List<Text>(), recovered = 0, held = 0
-  for change in from.set_aside {
-    SetAside { number, made } = change
-    if @has_change(made) {
-      lines.push("#{number} already recovered")
-      continue
-    }
-
-    match verdict(made, @served(made.act.food), approved.has(number)) {
-      :held(why) => {
-        held += 1
-        lines.push("#{number} held: {made.what} ({why})")
-      }
-      :does(what, leaves) => {
-        recovered += 1
-        @history.push(Record {
-          serial,
-          term: @term(),
-          act: made.act,
-          recovery: Recovery { made, leaves },
-        })
-
-        lines.push("#{number} position {@history.size}, term {@term()}: {what} (recovered)")
-      }
-    }
+  var said: Map<Int, Text> = Map.of(from.set_aside, change => (change.number, ""))
+  changes = from.set_aside.sorted_by(change => change.order())
+  for change in changes { said[change.number] = @judge(change, approved, serial) }
+  for change in changes {
+    if not said.get_or_insert(change.number, "").ends_with("(not on the menu)") { continue }
+    said[change.number] = @judge(change, approved, serial)
   }
 
   _ = @close()
-  lines + ["{recovered} recovered, {held} held"]
+  recovered = said.count((_, line) => line.starts_with("position"))
+  held = said.count((_, line) => line.starts_with("held"))
+  said.map((number, line) => "#{number} {line}") + ["{recovered} recovered, {held} held"]
 }
 
 fn Site.numbers_for(self, approval: Approval) -> List<Int> {
@@ -358,7 +369,7 @@ fn expect_match(folder: Folder, site: Site) {
   expect unpadded(ok("menu {folder.name}")) == site.expected_menu()
 
   if site.set_aside.is_empty() { return }
-  lines = site.set_aside.map(change => "#{change.number} {change.made.place}: {change.made.what}")
+  lines = site.set_aside.map(change => "#{change.number} {change.made.place()}: {change.made.what}")
   expect untimed(ok("stranded {folder.name}")) == lines
 }
 
@@ -537,4 +548,19 @@ test "long runs in which recoveries are made and undone match the model" {
   var rng = random.new(u64(each(0..8)))
   steps = List.filled_by(50, _ => random_episode(edit rng)).flat_map(episode => episode)
   expect compare(steps).recoveries_undone >= 5
+}
+
+fn random_acts(folder: Folder, count: Int, edit rng: random.Rng) -> List<Step> {
+  List.filled_by(count, _ => :act(folder, random_act(edit rng)))
+}
+
+// a sets its later edits aside first, and c has meanwhile made edits of its own.
+test "edits that two failovers strand out of order are recovered as the model says" {
+  set_time_limit(120s)
+  var rng = random.new(u64(each(0..40)))
+  var steps = random_acts(:a, 3, edit rng) + [:ship(:a, :c)]
+  steps += random_acts(:a, 8, edit rng) + [:ship(:a, :b)]
+  steps += random_acts(:a, 8, edit rng) + [:promote(:b, none), :ship(:b, :a), :promote(:c, :b)]
+  steps += random_acts(:c, 4, edit rng) + [:ship(:c, :a)]
+  _ = compare(steps + [:recover(:a, :c, Approval.all[rng.below(3)]), :recover(:a, :c, :everything)])
 }

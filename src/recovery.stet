@@ -1,6 +1,6 @@
 // Recovers stranded changes onto a primary. Nothing here uses a file.
 import ./history { Entry, Original, Position, Stamp, gives_menu, has_change, lead }
-import ./menu { Change, Dish, Price, warns_of, with_warnings }
+import ./menu { Change, Dish, Menu, Price, warns_of, with_warnings }
 import ./names
 import ./state { Misfit, State, Stranded }
 
@@ -33,6 +33,11 @@ pub fn recover_all(
 
   // No change is made twice.
   claim if succeeds { are_new(result.entries, history) }
+
+  // No dish is left on the menu without a warning that was set aside for it.
+  claim if succeeds {
+    every outcome in result.outcomes { not withholds_warning(outcome, state.menu) }
+  }
 
   // The primary closes those of its own stranded changes that were recovered, and no others.
   claim if succeeds { state.accounts_for(old state, [], result.entries) }
@@ -174,6 +179,18 @@ pub spec fn are_safe(entries: [Entry], changes: [Stranded], approved: [Size]) ->
         and is_safe(entry, original, approved.has(stranded.number))
     }
   }
+}
+
+// Whether the menu has a dish of this name, however it's spelled.
+spec fn lists(menu: Menu, name: Str) -> Bool {
+  any listed, _ in menu.dishes { names.key(listed) == names.key(name) }
+}
+
+// Whether an `add` or a `warn` is held although its dish is listed.
+spec fn withholds_warning(outcome: Outcome, menu: Menu) -> Bool {
+  outcome is :held(change, _)
+    and (change.before is none and change.after is not none or change.only_adds_warnings())
+    and lists(menu, change.name)
 }
 
 // Whether none of the entries is the same change as another, or as one in the history.
