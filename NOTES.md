@@ -33,6 +33,7 @@
 11. `free` never lists a dish that `menu` says contains a named allergen, or may contain one.
 12. `free` changes nothing in a copy.
 13. A command never overwrites a copy other than the one that it read.
+14. `recover` never leaves an added warning held while its dish is listed.
 
 ## Other rules that a user would notice
 - Dish names and allergens are free text, and are matched without regard to case, to the kind or

@@ -33,8 +33,9 @@ The manager reads what was set aside, recovers it onto the new primary, and ship
     menulog recover office till            # 1 recovered, 0 held
     menulog ship till office               # closed 1 stranded change: #1
 
-`recover FROM PRIMARY` goes through FROM's stranded changes in order, and writes only to PRIMARY,
-which may be FROM. PRIMARY has to have all of FROM's history, so ship to FROM first.
+`recover FROM PRIMARY` goes through FROM's stranded changes in the order that they were made: by
+term, then position, then number. It writes only to PRIMARY, which may be FROM. PRIMARY has to have
+all of FROM's history, so ship to FROM first.
 
 | The change | What happens |
 |-|-|
@@ -46,9 +47,13 @@ which may be FROM. PRIMARY has to have all of FROM's history, so ship to FROM fi
 | It sets a price | It's held if the dish no longer has the old price, unless approved. |
 | It takes off a warning or a dish | It's held, unless approved. |
 
-The first row that fits decides. Approve a change with `--approve NUMBER`, as FROM numbers it. A held
-change stays stranded, and is judged afresh next time. Each recovery is one entry in the log, and if
-another failover undoes it, the original change is set aside again, under a new number.
+The first row that fits decides. At the end, the changes that were held as `not on the menu` are
+judged once more, since a later one may have added their dish. Then `recover` prints a line for each
+change, in order of number.
+
+Approve a change with `--approve NUMBER`, as FROM numbers it. A held change stays stranded, and is
+judged afresh next time. Each recovery is one entry in the log, and if another failover undoes it, the
+original change is set aside again, under a new number.
 
 A copy *closes* a stranded change, and so drops it, when that change or its recovery enters its own
 history. To drop one without recovering it, use `dismiss DIR NUMBER`. That refuses a change that still

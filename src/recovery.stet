@@ -9,11 +9,11 @@ pub type Hold = not_listed | repriced(Price) | needs_approval
 
 pub type Outcome = skipped | held(Change, Hold) | recovered(Entry)
 
-// There's an outcome for each stranded change, and an entry for each one that was recovered.
-pub data Recovery { outcomes: List<Outcome>, entries: List<Entry> }
+// Each stranded change has its number and outcome here, and an entry if it was recovered.
+pub data Recovery { outcomes: List<(Size, Outcome)>, entries: List<Entry> }
 
-// Goes through the changes in order, with a stamp for each. `history` has to have every entry of
-// the primary's history that may be one of them or its recovery.
+// Goes through the changes in the order that they were made, with a stamp for each. `history` has
+// to have every entry of the primary's history that may be one of them or its recovery.
 pub fn recover_all(
   edit state: State,
   history: [Entry],
@@ -36,7 +36,7 @@ pub fn recover_all(
 
   // No dish is left on the menu without a warning that was set aside for it.
   claim if succeeds {
-    every outcome in result.outcomes { not withholds_warning(outcome, state.menu) }
+    every (_, outcome) in result.outcomes { not withholds_warning(outcome, state.menu) }
   }
 
   // The primary closes those of its own stranded changes that were recovered, and no others.
@@ -45,39 +45,55 @@ pub fn recover_all(
     every change in state.stranded { not has_change(result.entries, change.entry) }
   }
 
+  in_order = changes.sorted_by(stranded => stranded.order())
   var known = Set.of(history.map(entry => entry.origin()))
-  var outcomes = List<Outcome>(), entries = List<Entry>()
-  for at, stranded in changes {
+  var outcomes = List<(Size, Outcome)>(), entries = List<Entry>()
+  for stranded in in_order {
     invariant lead(old state.position, entries, state.position)
     invariant gives_menu(old state.menu, entries, state.menu)
     invariant are_safe(entries, changes, approved) and are_new(entries, history)
-    invariant every entry in history { known.has(entry.origin()) }
-    invariant every entry in entries { known.has(entry.origin()) }
+    invariant knows(known, history) and knows(known, entries)
 
-    if known.has(stranded.entry.origin()) {
-      outcomes.push(:skipped)
-      continue
-    }
+    outcome = judge(edit state, edit known, stranded, approved, stamps[entries.size])
+    if outcome is :recovered(entry) { entries.push(entry) }
+    outcomes.push((stranded.number, outcome))
+  }
 
-    original = original_of(stranded.entry)
-    entry = recovery_of(
-      state,
-      original,
-      approved.has(stranded.number),
-      stamps[at],
-    ) catch Hold(hold) {
-      outcomes.push(:held(original.change, hold))
-      continue
-    }
+  // A later change may have added the dish that an earlier one was held for.
+  for at, stranded in in_order {
+    invariant lead(old state.position, entries, state.position)
+    invariant gives_menu(old state.menu, entries, state.menu)
+    invariant are_safe(entries, changes, approved) and are_new(entries, history)
+    invariant knows(known, history) and knows(known, entries)
 
-    state.apply(entry)
-    known.add(entry.origin())
-    outcomes.push(:recovered(entry))
-    entries.push(entry)
+    if outcomes[at].1 is not :held(_, :not_listed) { continue }
+    outcome = judge(edit state, edit known, stranded, approved, stamps[entries.size])
+    if outcome is :recovered(entry) { entries.push(entry) }
+    outcomes[at].1 = outcome
   }
 
   _ = state.close(entries)
   Recovery { outcomes, entries }
+}
+
+// Recovers the change, unless it's held or is one of those that the primary is `known` to have.
+fn judge(
+  edit state: State,
+  edit known: Set<Position>,
+  stranded: Stranded,
+  approved: [Size],
+  stamp: Stamp,
+) -> Outcome {
+  if known.has(stranded.entry.origin()) { return :skipped }
+
+  original = original_of(stranded.entry)
+  entry = recovery_of(state, original, approved.has(stranded.number), stamp) catch Hold(hold) {
+    return :held(original.change, hold)
+  }
+
+  state.apply(entry)
+  known.add(entry.origin())
+  :recovered(entry)
 }
 
 fn original_of(stranded: Entry) -> Original {
@@ -191,6 +207,10 @@ spec fn withholds_warning(outcome: Outcome, menu: Menu) -> Bool {
   outcome is :held(change, _)
     and (change.before is none and change.after is not none or change.only_adds_warnings())
     and lists(menu, change.name)
+}
+
+spec fn knows(known: Set<Position>, entries: [Entry]) -> Bool {
+  every entry in entries { known.has(entry.origin()) }
 }
 
 // Whether none of the entries is the same change as another, or as one in the history.

@@ -96,13 +96,13 @@ fn outcome_line(outcome: Outcome) -> Text {
   }
 }
 
-pub fn recovered(changes: [Stranded], recovery: Recovery) -> Text {
+pub fn recovered(recovery: Recovery) -> Text {
   var text = ""
-  for at, change in changes {
-    text.add("#{change.number} {outcome_line(recovery.outcomes[at])}")
+  for (number, outcome) in recovery.outcomes.sorted_by(((number, _)) => number) {
+    text.add("#{number} {outcome_line(outcome)}")
   }
 
-  held = recovery.outcomes.count(outcome => outcome is :held(_, _))
+  held = recovery.outcomes.count(((_, outcome)) => outcome is :held(_, _))
   text + "{recovery.entries.size} recovered, {held} held\n"
 }
 

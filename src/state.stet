@@ -13,6 +13,11 @@ pub type Role = primary | replica
 // changes may have had the same number in the log.
 pub data Stranded { number: Size, entry: Entry }
 
+// The order in which changes were made. After two failovers, their numbers may be in another.
+pub fn Stranded.order(self) -> (Size, Size, Size) {
+  (@entry.origin().term, @entry.origin().number, @number)
+}
+
 pub type State {
   pub readonly role: Role = :replica,
   pub readonly position: Position = history.beginning,
