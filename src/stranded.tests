@@ -167,3 +167,76 @@ test "a warning is judged once more if a later change brings its dish back" {
     ]
   })
 }
+
+test "approving a change that a later one reversed changes nothing" {
+  with_stranded(["unwarn a Satay soy", "warn a Satay soy"], () => {
+    run_all(["recover a b", "recover a b --approve 1"])
+    expect ok("menu b").contains("Satay  8.50  contains soy")
+  })
+}
+
+test "a second recover doesn't set a price that a later change replaced" {
+  with_stranded(["price a Tart 6", "price a Tart 7", "price a Tart 5"], () => {
+    run_all(["price b Tart 7", "recover a b", "recover a b"])
+    expect ok("menu b").contains("Tart   5.00")
+  })
+}
+
+test "a change that two failovers numbered last is outdated by one that was made after it" {
+  earlier: [Str] = ["add office Cake 5", "unwarn office Satay peanut"]
+  with_two_failovers(earlier, ["warn office Cake peanut", "warn office Satay peanut"], () => {
+    expect ok("recover office bar --approve 4").lines() == [
+      "#1 position 6, term 3: Cake: warning added: peanut (recovered)",
+      "#2 position 7, term 3: Satay: no change (recovered)",
+      "#3 position 4, term 3: Cake: added at 5.00 (no warnings) (recovered)",
+      "#4 position 5, term 3: Satay: no change (recovered)",
+      "4 recovered, 0 held",
+    ]
+  })
+}
+
+test "each kind of outdated change is recovered with no change, and the others as usual" {
+  scenarios.run(main.main, autostart: false, () => {
+    run_all(["init a", "add a Satay 8.50 peanut", "add a Tart 5 milk", "add a Soup 4"])
+    run_all(["add a Pie 6", "add a Rice 2", "ship a b"])
+    run_all(["unwarn a Satay peanut", "warn a Satay peanut"])
+    run_all(["price a Tart 6", "price a Tart 7", "price a Tart 5", "unwarn a Tart milk"])
+    run_all(["remove a Soup", "add a soup 4.50 soy"])
+    run_all(["warn a Pie egg", "price a Pie 6.50", "remove a Pie", "add a Pie 6"])
+    run_all(["price a Rice 2.50", "price a Rice 3"])
+    run_all(["promote b", "price b Tart 7", "warn b Soup celery", "remove b Pie", "ship b a"])
+
+    held = "#6 held: Tart: warning taken off: milk (needs approval)"
+    expect ok("recover a b --approve 7").lines() == [
+      "#1 position 11, term 2: Satay: no change (recovered)",
+      "#2 position 12, term 2: Satay: no change (recovered)",
+      "#3 position 13, term 2: Tart: no change (recovered)",
+      "#4 position 14, term 2: Tart: no change (recovered)",
+      "#5 position 15, term 2: Tart: price 7.00 -> 5.00 (recovered)",
+      held,
+      "#7 position 16, term 2: Soup: no change (recovered)",
+      "#8 position 17, term 2: Soup: warning added: soy (recovered)",
+      "#9 position 23, term 2: Pie: warning added: egg (recovered)",
+      "#10 position 18, term 2: Pie: no change (recovered)",
+      "#11 position 19, term 2: Pie: no change (recovered)",
+      "#12 position 20, term 2: Pie: added at 6.00 (no warnings) (recovered)",
+      "#13 position 21, term 2: Rice: price 2.00 -> 2.50 (recovered)",
+      "#14 position 22, term 2: Rice: price 2.50 -> 3.00 (recovered)",
+      "13 recovered, 1 held",
+    ]
+
+    before = files_of("b")
+    var lines = List.filled_by(14, index => "#{index + 1} already recovered")
+    lines[5] = held
+    expect ok("recover a b --approve 1") == "{lines.join("\n")}\n0 recovered, 1 held\n"
+    expect files_of("b") == before and ok("menu b") == """
+      primary at position 23, term 2
+      Pie    6.00  contains egg
+      Rice   3.00  no warnings
+      Satay  8.50  contains peanut
+      Soup   4.00  contains celery, soy
+      Tart   5.00  contains milk
+
+      """
+  })
+}
