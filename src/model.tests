@@ -235,12 +235,27 @@ fn verdict(made: Made, found: Served?, is_approved: Bool) -> Verdict {
   }
 }
 
+fn SetAside.outdates(self, earlier: SetAside) -> Bool {
+  @order() > earlier.order()
+    and @made.act.food == earlier.made.act.food
+    and match earlier.made.act.action {
+      :unwarn(allergen) => @made.warnings.has(allergen)
+      :remove => @made.act.action is :add(_)
+      :price => @made.act.action is :price | :add(_)
+      :add(_) | :warn(_, _) => false
+    }
+}
+
 // Returns what the change's line says after its number.
-fn Site.judge(edit self, change: SetAside, approved: [Int], serial: Int) -> Text {
+fn Site.judge(edit self, change: SetAside, from: Site, approved: [Int], serial: Int) -> Text {
   SetAside { number, made } = change
   if @has_change(made) { return "already recovered" }
 
-  match verdict(made, @served(made.act.food), approved.has(number)) {
+  found = @served(made.act.food)
+  is_outdated =
+    verdict(made, found, false) is :held(_) and from.set_aside.any(other => other.outdates(change))
+  no_change = Verdict.does("{found?.name else made.after.name}: no change", found)
+  match if is_outdated { no_change } else { verdict(made, found, approved.has(number)) } {
     :held(why) => "held: {made.what} ({why})"
     :does(what, leaves) => {
       recovery = Recovery { made, leaves }
@@ -257,10 +272,10 @@ fn Site.recover(edit self, from: Site, approved: [Int], serial: Int) -> List<Tex
 
   var said: Map<Int, Text> = Map.of(from.set_aside, change => (change.number, ""))
   changes = from.set_aside.sorted_by(change => change.order())
-  for change in changes { said[change.number] = @judge(change, approved, serial) }
+  for change in changes { said[change.number] = @judge(change, from, approved, serial) }
   for change in changes {
     if not said.get_or_insert(change.number, "").ends_with("(not on the menu)") { continue }
-    said[change.number] = @judge(change, approved, serial)
+    said[change.number] = @judge(change, from, approved, serial)
   }
 
   _ = @close()
