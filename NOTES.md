@@ -34,6 +34,7 @@
 12. `free` changes nothing in a copy.
 13. A command never overwrites a copy other than the one that it read.
 14. `recover` never leaves an added warning held while its dish is listed.
+15. Repeating the same `recover` leaves the dishes as they were.
 
 ## Other rules that a user would notice
 - Dish names and allergens are free text, and are matched without regard to case, to the kind or
@@ -72,6 +73,10 @@
   reused.
 - `recover` takes any number that FROM ever gave after `--approve`, even one that's since been closed
   or dismissed. Its count leaves out the changes that it skips.
+- An `add` adds the warnings that it's given, so it can make an earlier `unwarn` outdated. A later
+  change counts even if it's held or skipped. One that's listed twice doesn't make itself outdated.
+- If an older copy lists two matching dishes and a `recover` removes one, a price that it held for that
+  one is judged once more, against the other, as the next run would judge it.
 - A recovery's line spells the dish as PRIMARY lists it, and a held line as the stranded change does.
 - `recover` reads PRIMARY's log back only to FROM's position and to the oldest of its stranded
   changes, so damage before those doesn't stop it.

@@ -40,6 +40,7 @@ all of FROM's history, so ship to FROM first.
 | The change | What happens |
 |-|-|
 | PRIMARY's history has it, or a recovery of it | It's skipped. |
+| It's outdated (see below) | It's recovered with no change, even if approved. |
 | It adds a dish | It's added. If it's listed, it gains missing warnings and keeps its price. |
 | Its dish isn't listed | A removal is recovered with no change. The rest are held, even if approved. |
 | The dish is already that way | It's recovered with no change. |
@@ -50,6 +51,10 @@ all of FROM's history, so ship to FROM first.
 The first row that fits decides. At the end, the changes that were held as `not on the menu` are
 judged once more, since a later one may have added their dish. Then `recover` prints a line for each
 change, in order of number.
+
+A change is *outdated* if it would be held without approval, and a change on FROM's list that was made
+later, to the same dish, adds the warning that it took off, adds the dish that it removed, or sets a
+price (by `price` or `add`) where it set one.
 
 Approve a change with `--approve NUMBER`, as FROM numbers it. A held change stays stranded, and is
 judged afresh next time. Each recovery is one entry in the log, and if another failover undoes it, the
@@ -120,7 +125,8 @@ changes took 0.3 s. If they're all for dishes that aren't listed, `recover`, `me
   it again, so read `stranded`. On any other copy, `free` can't know of it, and lists the dish.
 - If an older build set a change aside and later brought it back, the change stays on the stranded
   list until you dismiss it. `recover` says "already recovered".
-- Repeating a `recover` that finished may recover more, since the held changes are judged afresh.
+- Only FROM's list can make a change outdated. If the later change was dismissed or closed, or only
+  another copy set it aside, then approving the earlier one still undoes it.
 - Entries past the checkpoint count as an unfinished command, and the next commit cuts them off. So
   don't put back an old `checkpoint` by itself: later warnings go without a word, and `check` passes.
 - Replace a copy by its whole folder. If you copy files into a folder while a command is writing there,
@@ -208,7 +214,9 @@ These rules share some gaps:
   include undoing several changes on a copy that already has stranded ones.
 - That `promote --over` records a choice over just the loser's promotions, in a term above the
   loser's, and so that the winner can then ship. Random failovers among five copies try that.
-- Which of the table's rows decides a change, when `recover` refuses, and that an undone recovery
+- That repeating a `recover` leaves the dishes as they were, and that approving old changes in any
+  order doesn't undo a later one on the list. Thousands of random failovers try both.
+- The order of recoveries, which changes are outdated, which of the table's rows decides one, when `recover` refuses, and that an undone recovery
   gives back its original's time, position and wording.
 - That commands which run at the same time act as if they took turns, apart from opposite choices.
 - That a command leaves alone a copy that takes its folder's place. The folder is moved, remade and

@@ -128,6 +128,12 @@ pub fn Change.added_warnings(self) -> List<Text> {
   dish.allergens.filter(allergen => not warns_of(@before, allergen))
 }
 
+// The warnings that the change took off a dish that it left on the menu.
+pub fn Change.dropped_warnings(self) -> List<Text> {
+  (some(before), some(after)) = (@before, @after) else return []
+  before.allergens.filter(allergen => not after.allergens.has(allergen))
+}
+
 pub fn Menu.dish(self, name: Str) -> Dish? { @dishes.get(name) }
 
 // Returns the name as the menu spells it, so that "satay" can't become a second Satay that lacks

@@ -2,6 +2,7 @@
 import ./history { Entry, Original, Position, Stamp, gives_menu, has_change, lead }
 import ./menu { Change, Dish, Menu, Price, warns_of, with_warnings }
 import ./names
+import ./overtaking
 import ./state { Misfit, State, Stranded }
 
 // Why a change stays stranded.
@@ -46,6 +47,7 @@ pub fn recover_all(
   }
 
   in_order = changes.sorted_by(stranded => stranded.order())
+  overtaken = overtaking.overtaken(in_order)
   var known = Set.of(history.map(entry => entry.origin()))
   var outcomes = List<(Size, Outcome)>(), entries = List<Entry>()
   for stranded in in_order {
@@ -54,20 +56,19 @@ pub fn recover_all(
     invariant are_safe(entries, changes, approved) and are_new(entries, history)
     invariant knows(known, history) and knows(known, entries)
 
-    outcome = judge(edit state, edit known, stranded, approved, stamps[entries.size])
+    outcome = judge(edit state, edit known, stranded, approved, overtaken, stamps[entries.size])
     if outcome is :recovered(entry) { entries.push(entry) }
     outcomes.push((stranded.number, outcome))
   }
 
-  // A later change may have added the dish that an earlier one was held for.
   for at, stranded in in_order {
     invariant lead(old state.position, entries, state.position)
     invariant gives_menu(old state.menu, entries, state.menu)
     invariant are_safe(entries, changes, approved) and are_new(entries, history)
     invariant knows(known, history) and knows(known, entries)
 
-    if outcomes[at].1 is not :held(_, :not_listed) { continue }
-    outcome = judge(edit state, edit known, stranded, approved, stamps[entries.size])
+    if not needs_second_look(outcomes[at].1, state.menu) { continue }
+    outcome = judge(edit state, edit known, stranded, approved, overtaken, stamps[entries.size])
     if outcome is :recovered(entry) { entries.push(entry) }
     outcomes[at].1 = outcome
   }
@@ -76,18 +77,34 @@ pub fn recover_all(
   Recovery { outcomes, entries }
 }
 
+// Whether a later change may have taken away the reason for a hold. If that were left for the next
+// run to find, repeating a `recover` would change the dishes.
+fn needs_second_look(outcome: Outcome, menu: Menu) -> Bool {
+  :held(change, hold) = outcome else return false
+  match hold {
+    :not_listed => true
+    :needs_approval => false
+
+    // An older copy may list two matching dishes. Once one is removed, its name means the other.
+    :repriced(price) =>
+      menu.dish(menu.spelling_of(change.name)) is some(dish) and dish.price != price
+  }
+}
+
 // Recovers the change, unless it's held or is one of those that the primary is `known` to have.
 fn judge(
   edit state: State,
   edit known: Set<Position>,
   stranded: Stranded,
   approved: [Size],
+  overtaken: Set<Size>,
   stamp: Stamp,
 ) -> Outcome {
   if known.has(stranded.entry.origin()) { return :skipped }
 
   original = original_of(stranded.entry)
-  entry = recovery_of(state, original, approved.has(stranded.number), stamp) catch Hold(hold) {
+  (is_approved, is_overtaken) = (approved.has(stranded.number), overtaken.has(stranded.number))
+  entry = recovery_of(state, original, is_approved, is_overtaken, stamp) catch Hold(hold) {
     return :held(original.change, hold)
   }
 
@@ -103,13 +120,26 @@ fn original_of(stranded: Entry) -> Original {
 }
 
 // Makes the entry that would come next, if the change isn't held.
-fn recovery_of(state: State, original: Original, is_approved: Bool, stamp: Stamp) -> Entry {
+fn recovery_of(
+  state: State,
+  original: Original,
+  is_approved: Bool,
+  is_overtaken: Bool,
+  stamp: Stamp,
+) -> Entry {
   claim if succeeds { is_safe(result, original.change, is_approved) }
   claim if succeeds { result.origin() == original.position }
 
   name = state.menu.spelling_of(original.change.name)
   before = state.menu.dish(name)
-  change = Change { name, before, after: recovered(before, original.change, is_approved) }
+  after = if is_overtaken {
+    // If it would be held without approval, it's outdated, and changes nothing even if approved.
+    recovered(before, original.change, false) catch Hold(_) { before }
+  } else {
+    recovered(before, original.change, is_approved)
+  }
+
+  change = Change { name, before, after }
   entry = state.position.next_entry(state.position.term, stamp, :changed(change))
   Entry { ..entry, recovers: Frozen.of(original) }
 }
@@ -154,7 +184,7 @@ pub fn recovered(dish: Dish?, change: Change, is_approved: Bool) -> Dish? {
     (_, none, some(_)) => if is_approved { none } else { fail Hold.needs_approval }
     (some(before), some(after), some(listed)) => {
       price = recovered_price(listed.price, before.price, after.price, is_approved)
-      dropped = before.allergens.filter(name => not after.allergens.has(name))
+      dropped = change.dropped_warnings()
       kept = listed.allergens.filter(name => not menu.has_name(dropped, name))
       if kept != listed.allergens and not is_approved { fail Hold.needs_approval }
       with_warnings(Dish { price, allergens: kept }, change.added_warnings())

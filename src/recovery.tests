@@ -167,3 +167,18 @@ test "in whatever order they're approved, old changes don't undo what the manage
     }
   }
 }
+
+test "a price change that an older copy lists twice doesn't make itself outdated" {
+  var old_primary = State.new()
+  _ = old_primary.promote(stamp)
+  _ = old_primary.edit_dish("Tart", :add(5, []), stamp)
+  var primary = copy old_primary
+  _ = primary.promote(stamp)
+  _ = primary.edit_dish("Tart", :reprice(7), stamp)
+  entry = old_primary.edit_dish("Tart", :reprice(6), stamp) else panic("the price is new")
+
+  twice = [Stranded { number: 1, entry }, Stranded { number: 2, entry }]
+  expect recover_all(edit primary, [], twice, [], [stamp, stamp]).entries.is_empty()
+  _ = recover_all(edit primary, [], twice, [each(1, 2)], [stamp, stamp])
+  expect primary.menu.tart() == tart(6, [])
+}

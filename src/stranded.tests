@@ -182,6 +182,14 @@ test "a second recover doesn't set a price that a later change replaced" {
   })
 }
 
+test "only the list that's recovered from can make a change outdated" {
+  with_stranded(["unwarn a Satay soy", "warn a Satay soy"], () => {
+    _ = ok("dismiss a 2")
+    expect ok("recover a b").ends_with("(needs approval)\n0 recovered, 1 held\n")
+    expect ok("recover c b").ends_with("2 recovered, 0 held\n")
+  })
+}
+
 test "a change that two failovers numbered last is outdated by one that was made after it" {
   earlier: [Str] = ["add office Cake 5", "unwarn office Satay peanut"]
   with_two_failovers(earlier, ["warn office Cake peanut", "warn office Satay peanut"], () => {

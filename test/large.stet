@@ -75,14 +75,14 @@ fn main() {
   run("{program} promote c --over b", "already a primary")
   run("{program} ship c b", "undid and set aside {stranded.with_commas()} stranded changes")
 
-  // The loser's changes are recovered and closed, and then a failover undoes the recoveries.
-  run("{program} recover b c", "0 recovered, {stranded} held")
+  // The loser's changes are recovered and closed, and then a failover undoes the recoveries. Each
+  // dish's first change swaps a warning and its last sets the price, and those between are
+  // outdated.
+  held = 2 * dish_count
   run("{program} ship c d", "a replica at")
+  run("{program} recover b c", "{stranded - held} recovered, {held} held")
   numbers = List.filled_by(stranded, index => "{index + 1}")
-  run(
-    "{program} recover b c --approve={exec.any_argument(numbers)}",
-    "{stranded} recovered, 0 held",
-  )
+  run("{program} recover b c --approve={exec.any_argument(numbers)}", "{held} recovered, 0 held")
   run("{program} recover b c", "#{stranded} already recovered")
   run("{program} ship c b", "closed {stranded.with_commas()} stranded changes")
   run("{program} promote d", "term 6")
