@@ -159,6 +159,7 @@ Of a copy's state in memory:
 - Each entry that `recover` commits is the recovery of one of FROM's stranded changes, and leaves its
   dish with every warning that the change added. It takes off no warning and no dish unless that
   change was approved.
+- When `recover` ends, no `add` or `warn` that it held is for a dish that's listed.
 - One run of `recover` makes no change twice, and none that it finds in the primary's history, even
   as a recovery. That it reads enough of that history, and so never repeats an earlier run's work, is
   only tested.

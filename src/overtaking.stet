@@ -27,21 +27,34 @@ fn deeds_that_overtake(change: Change) -> List<Deed>? {
   deeds
 }
 
-// Returns their numbers, given the changes in the order that they were made.
-pub fn overtaken(in_order: [Stranded]) -> Set<Size> {
-  // This has the last change that did each deed to each dish. An older copy may list one change
-  // twice, and it mustn't overtake itself.
-  var last_done = Map<(Text, Deed), Position>(), numbers = Set<Size>()
-  for stranded in reverse in_order {
-    :changed(change) = stranded.entry.event else continue
-    (dish, origin) = (names.key(change.name), stranded.entry.origin())
-    if deeds_that_overtake(change) is some(deeds)
-        and deeds.all(deed => last_done.get((dish, deed)) is some(later) and later != origin) {
-      numbers.add(stranded.number)
-    }
+// The last change on a list that did each deed to each dish. A dish is named by its key.
+pub type LastDeeds { by_deed: Map<(Text, Deed), Doer> }
+data Doer { order: (Size, Size, Size), origin: Position }
 
-    for deed in deeds_of(change) { _ = last_done.get_or_insert((dish, deed), origin) }
+// The changes are in the order that they were made.
+pub fn LastDeeds.of(in_order: [Stranded]) -> LastDeeds {
+  var by_deed = Map<(Text, Deed), Doer>()
+  for stranded in in_order {
+    :changed(change) = stranded.entry.event else continue
+    dish = names.key(change.name)
+    doer = Doer { order: stranded.order(), origin: stranded.entry.origin() }
+    for deed in deeds_of(change) { by_deed[(dish, deed)] = doer }
   }
 
-  numbers
+  LastDeeds { by_deed }
+}
+
+// `change` is what the stranded change did.
+pub fn LastDeeds.overtake(self, stranded: Stranded, change: Change) -> Bool {
+  claim if result { change.added_warnings().is_empty() }
+
+  deeds = deeds_that_overtake(change) else return false
+  dish = names.key(change.name)
+
+  // An older copy may list one change twice, and it mustn't overtake itself.
+  deeds.all(deed => {
+    @by_deed.get((dish, deed)) is some(last)
+      and last.order > stranded.order()
+      and last.origin != stranded.entry.origin()
+  })
 }

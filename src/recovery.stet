@@ -2,7 +2,7 @@
 import ./history { Entry, Original, Position, Stamp, gives_menu, has_change, lead }
 import ./menu { Change, Dish, Menu, Price, warns_of, with_warnings }
 import ./names
-import ./overtaking
+import ./overtaking { LastDeeds }
 import ./state { Misfit, State, Stranded }
 
 // Why a change stays stranded.
@@ -37,7 +37,8 @@ pub fn recover_all(
 
   // No dish is left on the menu without a warning that was set aside for it.
   claim if succeeds {
-    every (_, outcome) in result.outcomes { not withholds_warning(outcome, state.menu) }
+    result.outcomes.size == changes.size
+      and every (_, outcome) in result.outcomes { not withholds_warning(outcome, state.menu) }
   }
 
   // The primary closes those of its own stranded changes that were recovered, and no others.
@@ -47,16 +48,17 @@ pub fn recover_all(
   }
 
   in_order = changes.sorted_by(stranded => stranded.order())
-  overtaken = overtaking.overtaken(in_order)
+  last_deeds = LastDeeds.of(in_order)
   var known = Set.of(history.map(entry => entry.origin()))
   var outcomes = List<(Size, Outcome)>(), entries = List<Entry>()
-  for stranded in in_order {
+  for at, stranded in in_order {
     invariant lead(old state.position, entries, state.position)
     invariant gives_menu(old state.menu, entries, state.menu)
     invariant are_safe(entries, changes, approved) and are_new(entries, history)
     invariant knows(known, history) and knows(known, entries)
+    invariant outcomes.size == at and every i in 0..at { fits(outcomes[i].1, in_order[i]) }
 
-    outcome = judge(edit state, edit known, stranded, approved, overtaken, stamps[entries.size])
+    outcome = judge(edit state, edit known, stranded, approved, last_deeds, stamps[entries.size])
     if outcome is :recovered(entry) { entries.push(entry) }
     outcomes.push((stranded.number, outcome))
   }
@@ -66,9 +68,12 @@ pub fn recover_all(
     invariant gives_menu(old state.menu, entries, state.menu)
     invariant are_safe(entries, changes, approved) and are_new(entries, history)
     invariant knows(known, history) and knows(known, entries)
+    invariant outcomes.size == in_order.size
+    invariant every i in at..outcomes.size { fits(outcomes[i].1, in_order[i]) }
+    invariant every i in 0..at { not withholds_warning(outcomes[i].1, state.menu) }
 
     if not needs_second_look(outcomes[at].1, state.menu) { continue }
-    outcome = judge(edit state, edit known, stranded, approved, overtaken, stamps[entries.size])
+    outcome = judge(edit state, edit known, stranded, approved, last_deeds, stamps[entries.size])
     if outcome is :recovered(entry) { entries.push(entry) }
     outcomes[at].1 = outcome
   }
@@ -97,13 +102,24 @@ fn judge(
   edit known: Set<Position>,
   stranded: Stranded,
   approved: [Size],
-  overtaken: Set<Size>,
+  last_deeds: LastDeeds,
   stamp: Stamp,
 ) -> Outcome {
+  claim if succeeds {
+    fits(result, stranded) and not withholds_warning(result, state.menu)
+  }
+
+  claim every name: Text {
+    if succeeds and not adds_dish(stranded) and lists(state.menu, name) {
+      lists(old state.menu, name)
+    }
+  }
+
   if known.has(stranded.entry.origin()) { return :skipped }
 
   original = original_of(stranded.entry)
-  (is_approved, is_overtaken) = (approved.has(stranded.number), overtaken.has(stranded.number))
+  is_approved = approved.has(stranded.number)
+  is_overtaken = last_deeds.overtake(stranded, original.change)
   entry = recovery_of(state, original, is_approved, is_overtaken, stamp) catch Hold(hold) {
     return :held(original.change, hold)
   }
@@ -127,8 +143,15 @@ fn recovery_of(
   is_overtaken: Bool,
   stamp: Stamp,
 ) -> Entry {
+  proved require if is_overtaken { original.change.added_warnings().is_empty() }
+
   claim if succeeds { is_safe(result, original.change, is_approved) }
   claim if succeeds { result.origin() == original.position }
+
+  // A change that adds a dish or warnings is held only if it needs a dish that isn't listed.
+  claim if fails Hold(hold) and is_addition(original.change) {
+    hold is :not_listed and not lists(state.menu, original.change.name)
+  }
 
   name = state.menu.spelling_of(original.change.name)
   before = state.menu.dish(name)
@@ -232,11 +255,27 @@ spec fn lists(menu: Menu, name: Str) -> Bool {
   any listed, _ in menu.dishes { names.key(listed) == names.key(name) }
 }
 
-// Whether an `add` or a `warn` is held although its dish is listed.
+// Whether the change is an `add` or a `warn`.
+spec fn is_addition(change: Change) -> Bool {
+  change.before is none and change.after is not none or change.only_adds_warnings()
+}
+
 spec fn withholds_warning(outcome: Outcome, menu: Menu) -> Bool {
-  outcome is :held(change, _)
-    and (change.before is none and change.after is not none or change.only_adds_warnings())
-    and lists(menu, change.name)
+  outcome is :held(change, _) and is_addition(change) and lists(menu, change.name)
+}
+
+spec fn adds_dish(stranded: Stranded) -> Bool {
+  stranded.entry.original().event is :changed(change)
+    and change.before is none
+    and change.after is not none
+}
+
+// Whether a first look could give this outcome. An `add` is never held, so the second look lists no
+// new dish, and a `warn` is held only in a way that gets one.
+spec fn fits(outcome: Outcome, stranded: Stranded) -> Bool {
+  if outcome is :held(change, hold) {
+    not adds_dish(stranded) and (hold is :not_listed or not is_addition(change))
+  }
 }
 
 spec fn knows(known: Set<Position>, entries: [Entry]) -> Bool {
