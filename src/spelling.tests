@@ -2,7 +2,7 @@
 import unicode
 import server/scenarios { run_command }
 import ./main
-import ./scene { files_of, ok }
+import ./scene { expect_refusal, files_of, ok, run_all }
 
 with scenarios
 
@@ -153,5 +153,24 @@ test "each warning that a reader sees on the menu is one that unwarn takes off" 
     shown = menu.cut_text("contains ").1 else panic("the dish has warnings")
     for warning in shown.trim().split(',') { _ = ok("unwarn a Cake '{warning}'") }
     expect ok("menu a").ends_with("no warnings\n")
+  })
+}
+
+test "Turkish names match in either case, and are shown as before" {
+  with_primary(() => {
+    run_all(["add a Baklava 5 FISTIK", "add a Kek 4 fıstık", "add a Midye 3 İSTİRİDYE"])
+    _ = ok("add a Balık 9 fish")
+    expect ok("free a fıstık istiridye FISTIK").lines() == [
+      "primary at position 5, term 1",
+      "Balık  9.00  contains fish",
+      "1 dish free of fıstık, istiridye",
+    ]
+    expect_refusal("add a BALIK 9", "BALIK is already on the menu")
+    expect ok("menu a").lines()[1..] == [
+      "Baklava  5.00  contains fistik",
+      "Balık    9.00  contains fish",
+      "Kek      4.00  contains fıstık",
+      "Midye    3.00  contains i\u{307}sti\u{307}ri\u{307}dye",
+    ]
   })
 }
