@@ -2,6 +2,7 @@
 import unicode
 import server/scenarios { run_command }
 import ./main
+import ./names
 import ./scene { expect_refusal, files_of, ok, run_all }
 
 with scenarios
@@ -24,9 +25,8 @@ fn chars_where(is_wanted: fn(Char) -> Bool) -> List<Char> {
 
 fn text_of(chars: [Char]) -> Text { chars.map(char => "{char}").join("") }
 
-// The capital of the Turkish ı is I, which Unicode pairs with i.
 test "an allergen in any lower-case letters is shown as typed, and its capitals mean the same" {
-  letters = chars_where(char => unicode.is_lower(char) and char != 'ı')
+  letters = chars_where(char => unicode.is_lower(char))
   with_primary(() => {
     for chunk in letters.chunks(100) {
       allergen = text_of(chunk)
@@ -38,6 +38,37 @@ test "an allergen in any lower-case letters is shown as typed, and its capitals 
       expect ok("unwarn a Satay {capitals}").ends_with("warning taken off: {allergen}\n")
       _ = ok("remove a Satay")
     }
+  })
+}
+
+// The ways of changing case that Unicode gives, for any language, and for Turkish and Azerbaijani.
+fn recasings(text: Str) -> List<Text> {
+  apart = unicode.nfd(text)
+  [
+    unicode.upper(text),
+    unicode.lower(text),
+    unicode.upper(apart.replace("i", "İ")),
+    unicode.lower(apart.replace("I\u{307}", "i").replace("I", "ı")),
+  ]
+}
+
+// An allergen is saved in lower case, so its case may be changed twice before it's compared.
+test "in any language, a name matches itself in another case, with any accent" {
+  for letter in chars_where(char => unicode.is_lower(char) or unicode.is_upper(char)) {
+    for accent in ["", "\u{301}", "\u{307}", "\u{323}"] {
+      name = "a{letter}{accent}a"
+      for other in recasings(name).flat_map(once => [once] + recasings(once)) {
+        expect names.key(other) == names.key(name)
+      }
+    }
+  }
+}
+
+test "dishes are sorted as if i, ı, I and İ were one letter" {
+  with_primary(() => {
+    sorted = ["Humus", "ıa", "İb", "Ic", "id", "İe", "ıf", "Jam"]
+    for name in sorted.reversed() { _ = ok("add a {name} 1") }
+    expect ok("menu a").lines()[1..].map(line => line.cut(' ').0) == sorted
   })
 }
 
