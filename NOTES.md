@@ -38,15 +38,18 @@
 
 ## Other rules that a user would notice
 - Dish names and allergens are free text, and are matched without regard to case, to the kind or
-  number of spaces between words, or to invisible characters. Accents and punctuation count. Each
-  keeps the spelling that it was added with, an allergen in lower case. Neither can be added if it's
-  blank or invisible, or has control characters.
+  number of spaces between words, or to invisible characters. The letters i, ı, I and İ are one, in
+  sorting too, but other accents and punctuation count. Each keeps the spelling that it was added with,
+  an allergen in lower case. Neither can be added if it's blank or invisible, or has control
+  characters.
 - `add` and `warn` refuse an allergen with a comma (","), but a dish's name may have one. A warning
   that an older build saved with a comma still shows and ships, and `unwarn` needs its whole text. If
   it's set aside, only `recover` can put it back as it was. `free` reads it as `menu` shows it, so
   "egg, milk" warns of both egg and milk.
 - If an older build let two matching dishes onto a menu, each is reached by its exact spelling. A
   waiter can't tell them apart, so `free` leaves out both if either has a named allergen.
+- If an older build gave a dish two matching warnings, such as fistik and fıstık, both still show, and
+  `unwarn` takes off both. A stranded change that took off just one is recovered with no change.
 - `free` names each allergen as it was first typed, in lower case. It doesn't query the spelling of
   one that's in a "may contain" line, and prints that line even if the dish isn't on the menu.
 - A price has at most two decimal places, isn't negative, and has no currency.

@@ -65,7 +65,8 @@ history. To drop one without recovering it, use `dismiss DIR NUMBER`. That refus
 shows as "may contain", unless you add `--anyway`.
 
 Update every terminal before you use `recover`. Copies that older builds wrote still open, but an
-older build can't read a recovery, and takes it for damage.
+older build can't read a recovery, and takes it for damage. One that can read them may still do that
+if a recovery matches a dish by its Turkish case, as BALIK does Balık.
 
 To tell a guest what they can have, use `free DIR ALLERGEN...` on any copy. It lists the dishes that
 have no warning for any of those allergens. `menulog free till peanut eggs` prints:
@@ -187,7 +188,7 @@ These rules share some gaps:
 - **The proofs stop at the files.** They cover the state and entries that a commit is given, and not
   the bytes that it writes or that are read back. So surviving a kill or a power cut is only tested.
 - **They assume that the open folder holds the copy that the command read.** That's checked as it runs.
-- **Which names match is only tested,** and a Turkish ı or i doesn't match its capital, I or İ.
+- **Which names match is only tested.**
 - **Reading the command line and printing the answer are only tested.** That includes passing on the
   allergens and approvals that you type, the dishes and warnings that `menu` and `free` print, and the
   words of a "may contain" line.

@@ -128,10 +128,11 @@ pub fn Change.added_warnings(self) -> List<Text> {
   dish.allergens.filter(allergen => not warns_of(@before, allergen))
 }
 
-// The warnings that the change took off a dish that it left on the menu.
+// The warnings that the change took off a dish that it left on the menu. An older build may have
+// given the dish one warning in two spellings, and taking off just one of those doesn't count.
 pub fn Change.dropped_warnings(self) -> List<Text> {
   (some(before), some(after)) = (@before, @after) else return []
-  before.allergens.filter(allergen => not after.allergens.has(allergen))
+  before.allergens.filter(allergen => not has_name(after.allergens, allergen))
 }
 
 pub fn Menu.dish(self, name: Str) -> Dish? { @dishes.get(name) }

@@ -9,5 +9,19 @@ pub fn key(name: Str) -> Text {
     if not unicode.is_default_ignorable(char) { visible.push_char(char) }
   }
 
-  unicode.name_key(unicode.words(visible).join(" "))
+  with_one_i(unicode.name_key(unicode.words(visible).join(" ")))
+}
+
+// Turkish pairs ı with I and i with İ, and other languages pair i with I, so all four are one
+// letter. In lower case, İ has become an i and a dot (U+0307), which may come after another accent.
+fn with_one_i(take lower: Text) -> Text {
+  if not lower.contains("ı") and not lower.contains("\u{307}") { return lower }
+
+  var merged = "", is_on_i = false
+  for char in unicode.nfd(lower.replace("ı", "i")).chars {
+    if unicode.category(char) is not :nonspacing_mark { is_on_i = char == 'i' }
+    if not (is_on_i and char == '\u{307}') { merged.push_char(char) }
+  }
+
+  unicode.nfc(merged)
 }

@@ -50,6 +50,12 @@ test "a warning or a dish comes off only with approval" {
   expect recovered(listed, taken_off, true) == left
 }
 
+test "a warning stays if an older build took off just one of its two spellings" {
+  listed = tart(7, [each("fıstık", "fistik")])
+  tidied = change(tart(5, ["fistik", "fıstık"]), tart(5, ["fıstık"]))
+  expect recovered(listed, tidied, each(false, true)) == listed
+}
+
 const stamp = Stamp { id: 1, time: Moment.epoch() }
 const prices: List<Price> = [5, 6, 7]
 

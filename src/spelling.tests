@@ -43,9 +43,11 @@ test "an allergen in any lower-case letters is shown as typed, and its capitals 
 
 // The ways of changing case that Unicode gives, for any language, and for Turkish and Azerbaijani.
 fn recasings(text: Str) -> List<Text> {
+  // This also puts a Greek iota subscript last. Its capital is a letter, which would otherwise take
+  // over an accent that was typed after it.
   apart = unicode.nfd(text)
   [
-    unicode.upper(text),
+    unicode.upper(apart),
     unicode.lower(text),
     unicode.upper(apart.replace("i", "İ")),
     unicode.lower(apart.replace("I\u{307}", "i").replace("I", "ı")),
@@ -143,7 +145,7 @@ test "a name with nothing to read is never saved" (picks: Picks) {
 
 test "names that read differently are different dishes" {
   with_primary(() => {
-    for name in ["Pâte", "Pâté", "Pate", "Pat e", "Pat", "Pate 2"] {
+    for name in ["Pâte", "Pâté", "Pate", "Pat e", "Pat", "Pate 2", "Żur", "Zur", "Píe", "Pie"] {
       expect ok("add a '{name}' 1").contains("{name}: added")
     }
   })
