@@ -66,6 +66,8 @@ test "an allergen that no dish has a warning for is pointed out" {
       4 dishes free of peanuts, soy, nuts
       ! no dish has a warning for peanuts: check the spelling
       ! no dish has a warning for nuts: check the spelling
+      ! Bakewell tart contains tree nuts, which may mean nuts
+      ! Pad thai contains peanut, which may mean peanuts
 
       """
   })
@@ -150,6 +152,44 @@ test "a stranded dish's warning is shown, and rules out a dish that's added unde
       "1 dish free of almond, peanut, egg, celery",
       "! Nut roast may contain almond: that warning was set aside (#1)",
     ]
+  })
+}
+
+test "a listed dish's warning is pointed out if it's like a named allergen" {
+  scenarios.run(main.main, autostart: false, () => {
+    run_all(["init office", "add office Satay 8.50 peanut", "add office Brownie 3 peanuts egg"])
+    run_all(["add office Pesto 7 'tree nuts' milk", "add office Koulouri 2 ΣΟΥΣΑΜΙ"])
+    run_all(["add office Tempura 9 ｴﾋﾞ", "add office Rice 2", "ship office till"])
+    run_all(["warn office Rice soy", "promote till", "ship till office"])
+    expect ok("free office PEANUT nuts eggs") == """
+      replica at position 8, term 2
+      Brownie   3.00  contains peanuts, egg
+      Koulouri  2.00  contains σουσαμι
+      Pesto     7.00  contains tree nuts, milk
+      Rice      2.00  no warnings
+      Tempura   9.00  contains ｴﾋﾞ
+      5 dishes free of peanut, nuts, eggs
+      ! no dish has a warning for nuts: check the spelling
+      ! no dish has a warning for eggs: check the spelling
+      ! Brownie contains peanuts, which may mean peanut
+      ! Brownie contains egg, which may mean eggs
+      ! Pesto contains tree nuts, which may mean nuts
+      ! Rice may contain soy: that warning was set aside (#1)
+
+      """
+    expect ok("free office σουσάμι エビ soy milk egg") == """
+      replica at position 8, term 2
+      Koulouri  2.00  contains σουσαμι
+      Satay     8.50  contains peanut
+      Tempura   9.00  contains ｴﾋﾞ
+      3 dishes free of σουσάμι, エビ, soy, milk, egg
+      ! no dish has a warning for σουσάμι: check the spelling
+      ! no dish has a warning for エビ: check the spelling
+      ! Koulouri contains σουσαμι, which may mean σουσάμι
+      ! Tempura contains ｴﾋﾞ, which may mean エビ
+      ! Rice may contain soy: that warning was set aside (#1)
+
+      """
   })
 }
 
