@@ -9,7 +9,7 @@ with scenarios
 
 type Folder = a | b | c
 type Food = curry | satay
-type Allergen = egg | peanut | soy
+type Allergen = egg | nut | peanut
 type Allergens = List<Allergen> where it.size <= 3  // These may repeat.
 type Action = add(Allergens) | price | warn(Allergen, Allergens) | unwarn(Allergen) | remove
 
@@ -367,6 +367,16 @@ fn Site.expected_free(self, typed: [Allergen]) -> List<Text> {
     lines.push("! no dish has a warning for {allergen.name}: check the spelling")
   }
 
+  for food in safe {
+    dish = @served(food) else continue
+    for warning in dish.allergens {
+      like = named.first_where(
+        allergen => allergen.name.contains(warning.name) or warning.name.contains(allergen.name)
+      ) else continue
+      lines.push("! {dish.name} contains {warning.name}, which may mean {like.name}")
+    }
+  }
+
   lines + @may_contain_lines((food, allergen) => safe.has(food) or named.has(allergen))
 }
 
@@ -489,11 +499,11 @@ test "any commands match the model" (steps: List<Step>) {
 test "warnings given together, to a dish that's now spelled another way, match the model" {
   steps: List<Step> = [
     :act(:a, Act { food: :curry, case: :upper, action: :add([:peanut, :egg, :peanut]) }),
-    :act(:a, Act { food: :curry, case: :lower, action: :warn(:egg, [:soy]) }),
+    :act(:a, Act { food: :curry, case: :lower, action: :warn(:egg, [:nut]) }),
     :promote(:b, none),
     :act(:b, Act { food: :curry, case: :lower, action: :add([:egg]) }),
     :ship(:b, :a),
-    :act(:b, Act { food: :curry, case: :upper, action: :warn(:soy, [:peanut]) }),
+    :act(:b, Act { food: :curry, case: :upper, action: :warn(:nut, [:peanut]) }),
     :ship(:b, :a),
     :act(:b, Act { food: :curry, case: :upper, action: :remove }),
     :ship(:b, :a),

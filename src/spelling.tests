@@ -207,3 +207,50 @@ test "Turkish names match in either case, and are shown as before" {
     ]
   })
 }
+
+// Each row has ways of writing one word, and no row's word is part of another's.
+const wordings: List<List<Text>> = [
+  ["peanut", "PEANUT", "ｐｅａｎｕｔ", "pea\u{200b}nut", "péanut", "pe\u{301}anut"],
+  ["σουσάμι", "ΣΟΥΣΑΜΙ", "σουσαμι", "σουσἄμι"],
+  ["エビ", "ｴﾋﾞ", "エヒ\u{3099}"],
+  ["đậu phộng", "dau phong", "ĐẬU  PHỘNG", "dau\u{3000}phong"],
+  ["fıstık", "FISTIK", "FİSTİK", "fístik"],
+  ["weiß", "WEISS", "ｗｅｉｓｓ"],
+  ["łosoś", "LOSOS"],
+  ["밀", "\u{1106}\u{1175}\u{11af}"],
+  ["미"],
+  ["ปู"],
+  ["ปลา"],
+]
+
+// One of the two may be part of a longer name.
+type Padding = neither | warning | allergen
+
+test "a dish is never offered in silence if its warning is a way of writing the allergen" {
+  (word, padding) = (each(0..wordings.size), each(Padding.all))
+  pad = each("%s", "raw %", "x%x")
+  with_primary(() => {
+    // Each dish is named for the row of its warning, so they're listed in this order.
+    var dishes = List<(Int, Text, Text)>()
+    for row, spellings in wordings {
+      for column, spelling in spellings {
+        name = "Dish{row.zero_pad(2)}{column}"
+        warning = if padding is :warning { pad.replace("%", spelling) } else { spelling }
+        _ = ok("add a {name} 1 '{warning}'")
+        dishes.push((row, name, unicode.lower(warning)))
+      }
+    }
+
+    for spelling in wordings[word] {
+      allergen = if padding is :allergen { pad.replace("%", spelling) } else { spelling }
+      lines = ok("free a '{allergen}'").lines()
+      offered = dishes.filter(((_, name, _)) => lines.any(line => line.starts_with(name)))
+      expected = offered.filter(((row, _, _)) => row == word).map(((_, name, warning)) => {
+        "! {name} contains {warning}, which may mean {unicode.lower(allergen)}"
+      })
+
+      expect lines.filter(line => line.contains("may mean")).join("\n") == expected.join("\n")
+      expect offered.count(((row, _, _)) => row != word) == dishes.size - wordings[word].size
+    }
+  })
+}
