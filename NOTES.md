@@ -35,6 +35,7 @@
 13. A command never overwrites a copy other than the one that it read.
 14. `recover` never leaves an added warning held while its dish is listed.
 15. Repeating the same `recover` leaves the dishes as they were.
+16. `free` never lists a dish with a warning that's like a named allergen without saying so.
 
 ## Other rules that a user would notice
 - Dish names and allergens are free text, and are matched without regard to case, to the kind or
@@ -52,6 +53,10 @@
   `unwarn` takes off both. A stranded change that took off just one is recovered with no change.
 - `free` names each allergen as it was first typed, in lower case. It doesn't query the spelling of
   one that's in a "may contain" line, and prints that line even if the dish isn't on the menu.
+- In finding what's alike, ł and đ count as accented, œ as oe, and ’ as '. Thai and Hindi vowel signs
+  and Japanese voicing marks are part of the spelling. A name with nothing left to read is like no
+  other. A saved warning with a comma gets one line, in full, if any part of it is alike. A set-aside
+  warning gets only its "may contain" line.
 - A price has at most two decimal places, isn't negative, and has no currency.
 - `add` refuses a dish that's already listed, unless it's exactly the same, so it can't replace
   warnings. A dish that's removed and added again has only the warnings that it's given then.

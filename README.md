@@ -76,8 +76,15 @@ have no warning for any of those allergens. `menulog free till peanut eggs` prin
     1 dish free of peanut, eggs
     ! no dish has a warning for eggs: check the spelling
 
-Case and spacing don't matter, but `nuts` isn't `tree nuts`, so heed the line about spelling. A dish
-that `menu` says "may contain" one of the allergens is left out too. The answer ends with `menu`'s
+Case and spacing don't matter, but `nuts` isn't `tree nuts`, so heed the lines that begin with `!`. A
+warning is *like* an allergen if either's text contains the other's, ignoring accents and character
+width too. Its dish is still listed, since shellfish isn't fish, but with a line such as:
+
+    ! Brownie contains peanuts, which may mean peanut
+
+Other wordings, such as `groundnut` for peanut, aren't caught.
+
+A dish that `menu` says "may contain" one of the allergens is left out. The answer ends with `menu`'s
 "may contain" lines for those allergens, and for the dishes that are listed.
 
 The other commands are `price`, `unwarn`, `remove`, `log` and `check` (see `menulog --help`). Each
@@ -225,7 +232,8 @@ These rules share some gaps:
   relinked before each file operation of each command that writes.
 - Which names match, that an allergen is shown in the letters that were typed, and that one with a
   comma is refused.
-- Which allergens `free` names in its count, and whose spelling it queries.
+- Which allergens `free` names in its count, and whose spelling it queries. Which of them a "may mean"
+  line names if several are alike, and the order of those lines.
 - That copies which an older build wrote still work.
 - That a command line becomes the right edit, that a command which is allowed gets as far as its
   commit, and the wording and printing of its output. Random edits, shipments, failovers and

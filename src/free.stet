@@ -3,10 +3,14 @@ import ./menu { Dish, has_name, mentions }
 import ./names
 import ./state { MissingWarning, State }
 
+// A listed dish's warning, and the first of the named allergens that it's like.
+pub data Likeness { dish: Text, warning: Text, allergen: Text }
+
 pub data Answer {
   allergens: List<Text>,  // These are the named ones, each once.
   dishes: Map<Text, Dish>,
-  unknown: List<Text>,            // No dish has a warning for these, so they may be typing slips.
+  unknown: List<Text>,  // No dish has a warning for these, so they may be typing slips.
+  alike: List<Likeness>,
   missing: List<MissingWarning>,  // Each is for a named allergen or a listed dish.
 }
 
@@ -84,6 +88,38 @@ fn unknown_among(
   allergens.filter(allergen => not known.has(names.key(allergen)))
 }
 
+// Whether either text contains the other. One with nothing to read is like no other.
+fn overlap(first: Str, second: Str) -> Bool {
+  claim result
+    == (first != "" and second != "" and (first.contains(second) or second.contains(first)))
+
+  (shorter, longer) = if first.size < second.size { (first, second) } else { (second, first) }
+  not shorter.is_empty() and longer.contains(shorter)
+}
+
+fn likenesses(dishes: Map<Text, Dish>, named: [Text]) -> List<Likeness> {
+  claim every name, dish in dishes, warning in dish.allergens, allergen in named {
+    if is_like(warning, allergen) { points_out(result, name, warning) }
+  }
+
+  claim every found in result {
+    named.has(found.allergen) and is_like(found.warning, found.allergen)
+  }
+
+  loose_named = named.map(allergen => names.loosened(names.key(allergen)))
+  var found = List<Likeness>()
+  for name, dish in dishes {
+    for warning in dish.allergens {
+      loose = keys_in(warning).map(key => names.loosened(key))
+      at = loose_named.find_where(allergen => loose.any(text => overlap(text, allergen)))
+        else continue
+      found.push(Likeness { dish: name, warning, allergen: named[at] })
+    }
+  }
+
+  found
+}
+
 fn keys_of(typed: [Text]) -> Set<Text> {
   claim every key: Text {
     result.has(key) == any name in typed { names.key(name) == key }
@@ -106,6 +142,11 @@ pub fn answer(state: State, named: [Text]) -> Answer {
     if names.key(warning.dish) == names.key(name) { not has_name(named, warning.allergen) }
   }
 
+  // Nor is one offered without a word if it has a warning that's like their allergen.
+  claim every name, dish in result.dishes, warning in dish.allergens, allergen in named {
+    if is_like(warning, allergen) { points_out(result.alike, name, warning) }
+  }
+
   // It keeps each "may contain" that's for a named allergen or a listed dish.
   claim every warning in state.missing_warnings() {
     result.missing.has(warning)
@@ -120,7 +161,7 @@ pub fn answer(state: State, named: [Text]) -> Answer {
   missing = worth_showing(all_missing, dishes, avoided)
   allergens = distinct(named)
   unknown = unknown_among(allergens, state.menu.dishes, all_missing)
-  Answer { allergens, dishes, unknown, missing }
+  Answer { allergens, dishes, unknown, alike: likenesses(dishes, named), missing }
 }
 
 // The rest of this file defines the terms that claims use.
@@ -132,6 +173,16 @@ spec fn stands_for(warning: Str, key: Str) -> Bool {
 
 spec fn is_about(warning: Str, avoided: Set<Text>) -> Bool {
   any key in avoided { stands_for(warning, key) }
+}
+
+spec fn is_like(warning: Str, allergen: Str) -> Bool {
+  any key in keys_in(warning) {
+    overlap(names.loosened(key), names.loosened(names.key(allergen)))
+  }
+}
+
+spec fn points_out(alike: [Likeness], dish: Str, warning: Str) -> Bool {
+  any found in alike { found.dish == dish and found.warning == warning }
 }
 
 // Whether the menu says that a dish with this key contains one of the allergens, or may.

@@ -261,3 +261,9 @@ test "a set-aside warning with a comma rules its dish out for each allergen" {
   expect found.dishes.is_empty() and found.unknown.is_empty()
   expect found.missing == [MissingWarning { number: 1, dish: "Tart", allergen: "egg, milk" }]
 }
+
+test "a saved warning with a comma is like what any of its parts is like, and a blank is like nothing" {
+  state = state_after([added("Tart", ["egg, milk", "soy,", "\u{200b}"])])
+  expect answer(state, ["fish", "milk powder", "eggs", "\u{301}"]).alike
+    == [Likeness { dish: "Tart", warning: "egg, milk", allergen: "milk powder" }]
+}

@@ -1,4 +1,5 @@
 // How the names of dishes and allergens are compared.
+import text_search
 import unicode
 
 // Names have the same key if they differ only in case, in spacing or in characters that can't be
@@ -11,6 +12,10 @@ pub fn key(name: Str) -> Text {
 
   with_one_i(unicode.name_key(unicode.words(visible).join(" ")))
 }
+
+// Turns a key into one that also ignores accents and character width. That's too loose to tell
+// names apart, so it's only for pointing out that two are alike.
+pub fn loosened(name_key: Str) -> Text { key(text_search.fold(unicode.nfkd(name_key))) }
 
 // Turkish pairs ı with I and i with İ, and other languages pair i with I, so all four are one
 // letter. In lower case, İ has become an i and a dot (U+0307), which may come after another accent.

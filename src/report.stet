@@ -1,7 +1,7 @@
 // The text that the manager reads.
 import time
 import unicode
-import ./free { Answer }
+import ./free { Answer, Likeness }
 import ./history { Entry, Fork, Position }
 import ./menu { Change, Dish }
 import ./names
@@ -116,10 +116,15 @@ pub fn menu_text(state: State) -> Text {
 
 pub fn free_text(state: State, answer: Answer) -> Text {
   claim every warning in answer.missing { result.contains(warning_line(warning)) }
+  claim every likeness in answer.alike { result.contains(likeness_line(likeness)) }
 
   var text = heading(state) + dish_table(answer.dishes)
   text.add("{answer.dishes.size.with_noun("dish", "dishes")} free of {listed(answer.allergens)}\n")
   for allergen in answer.unknown { text.add(spelling_line(allergen)) }
+  for likeness in answer.alike.sorted_by(likeness => names.key(likeness.dish)) {
+    text.add(likeness_line(likeness))
+  }
+
   for warning in answer.missing { text.add(warning_line(warning)) }
   text
 }
@@ -134,6 +139,10 @@ fn dish_table(dishes: Map<Text, Dish>) -> Text {
 
 fn spelling_line(allergen: Str) -> Text {
   "! no dish has a warning for {allergen}: check the spelling\n"
+}
+
+fn likeness_line(likeness: Likeness) -> Text {
+  "! {likeness.dish} contains {likeness.warning}, which may mean {likeness.allergen}\n"
 }
 
 // Whoever reads a menu has to learn that something was set aside, without having to ask.

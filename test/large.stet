@@ -49,6 +49,7 @@ fn main() {
   run("{program} ship a b", "shipped 1 entry")
   run("{program} menu b", "contains peanut")
   run("{program} free b peanut", "1,000 dishes free of peanut")
+  run("{program} free b eggs", "! Dish 999 contains egg, which may mean eggs")
   run("{program} log b", "Satay: added")
 
   add_changes("a", stranded, "sesame")
