@@ -176,6 +176,8 @@ Of a copy's state in memory:
 - `free` picks just the dishes that neither contain nor may contain a named allergen, as far as that
   copy knows. Dishes whose names match count as one. It keeps each "may contain" line that's for a
   named allergen or a dish that it picks.
+- For each warning of a dish that it picks that's like a named allergen, `free` has a "may mean" line.
+  Which accents and widths it ignores is only tested.
 
 Of what any command saves, including one that's added later:
 - Only a commit writes to a copy's files. A command makes one at most, and fails if that does.
