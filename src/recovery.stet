@@ -63,16 +63,21 @@ pub fn recover_all(
     outcomes.push((stranded.number, outcome))
   }
 
+  listed = Set.of(state.menu.dishes.keys().map(name => names.key(name)))
   for at, stranded in in_order {
     invariant lead(old state.position, entries, state.position)
     invariant gives_menu(old state.menu, entries, state.menu)
     invariant are_safe(entries, changes, approved) and are_new(entries, history)
     invariant knows(known, history) and knows(known, entries)
     invariant outcomes.size == in_order.size
+    invariant every name: Text {
+      if lists(state.menu, name) { listed.has(names.key(name)) }
+    }
+
     invariant every i in at..outcomes.size { fits(outcomes[i].1, in_order[i]) }
     invariant every i in 0..at { not withholds_warning(outcomes[i].1, state.menu) }
 
-    if not needs_second_look(outcomes[at].1, state.menu) { continue }
+    if not needs_second_look(outcomes[at].1, state.menu, listed) { continue }
     outcome = judge(edit state, edit known, stranded, approved, last_deeds, stamps[entries.size])
     if outcome is :recovered(entry) { entries.push(entry) }
     outcomes[at].1 = outcome
@@ -83,9 +88,11 @@ pub fn recover_all(
 }
 
 // Whether a later change may have taken away the reason for a hold. If that were left for the next
-// run to find, repeating a `recover` would change the dishes.
-fn needs_second_look(outcome: Outcome, menu: Menu) -> Bool {
+// run to find, repeating a `recover` would change the dishes. `listed` has the menu's keys, since
+// searching the menu for a dish that it lacks is slow.
+fn needs_second_look(outcome: Outcome, menu: Menu, listed: Set<Text>) -> Bool {
   :held(change, hold) = outcome else return false
+  if not listed.has(names.key(change.name)) { return false }
   match hold {
     :not_listed => true
     :needs_approval => false
