@@ -1,11 +1,7 @@
 # Notes
 
 ## Open questions about the spec
-- **Is a dish that "may contain" an allergen free of it?** By the ticket's words it is, as the warning
-  is no longer on the dish. But the warning would then vanish silently, just when a guest asks, which
-  rule 5 forbids. So `free` leaves the dish out, and ends with `menu`'s "may contain" line for it. A
-  dish that it lists keeps its "may contain" lines too, so that "no warnings" can't mislead. The
-  alternative is to list the dish above its line, or to print only the named allergens' lines.
+None.
 
 ## Rules that must always hold
 1. Whenever a copy is killed, it reopens with the menu that its log gives at its recorded position,
@@ -40,8 +36,8 @@
 ## Other rules that a user would notice
 - Dish names and allergens are free text, and are matched without regard to case, to the kind or
   number of spaces between words, or to invisible characters. The letters i, ı, I and İ are one, in
-  sorting too, but other accents and punctuation count. Each keeps the spelling that it was added with,
-  an allergen in lower case. Neither can be added if it's blank or invisible, or has control
+  sorting too, but other accents and punctuation count. Each keeps the spelling that it was added
+  with, an allergen in lower case. Neither can be added if it's blank or invisible, or has control
   characters.
 - `add` and `warn` refuse an allergen with a comma (","), but a dish's name may have one. A warning
   that an older build saved with a comma still shows and ships, and `unwarn` needs its whole text. If
@@ -49,8 +45,8 @@
   "egg, milk" warns of both egg and milk.
 - If an older build let two matching dishes onto a menu, each is reached by its exact spelling. A
   waiter can't tell them apart, so `free` leaves out both if either has a named allergen.
-- If an older build gave a dish two matching warnings, such as fistik and fıstık, both still show, and
-  `unwarn` takes off both. A stranded change that took off just one is recovered with no change.
+- If an older build gave a dish two matching warnings, such as fistik and fıstık, both still show,
+  and `unwarn` takes off both. A stranded change that took off just one is recovered with no change.
 - `free` names each allergen as it was first typed, in lower case. It doesn't query the spelling of
   one that's in a "may contain" line, and prints that line even if the dish isn't on the menu.
 - In finding what's alike, ł and đ count as accented, œ as oe, and ’ as '. Thai and Hindi vowel signs
@@ -83,8 +79,8 @@
   or dismissed. Its count leaves out the changes that it skips.
 - An `add` adds the warnings that it's given, so it can make an earlier `unwarn` outdated. A later
   change counts even if it's held or skipped. One that's listed twice doesn't make itself outdated.
-- If an older copy lists two matching dishes and a `recover` removes one, a price that it held for that
-  one is judged once more, against the other, as the next run would judge it.
+- If an older copy lists two matching dishes and a `recover` removes one, a price that it held for
+  that one is judged once more, against the other, as the next run would judge it.
 - A recovery's line spells the dish as PRIMARY lists it, and a held line as the stranded change does.
 - `recover` reads PRIMARY's log back only to FROM's position and to the oldest of its stranded
   changes, so damage before those doesn't stop it.

@@ -52,13 +52,13 @@ The first row that fits decides. At the end, the changes that were held as `not 
 judged once more, since a later one may have added their dish. Then `recover` prints a line for each
 change, in order of number.
 
-A change is *outdated* if it would be held without approval, and a change on FROM's list that was made
-later, to the same dish, adds the warning that it took off, adds the dish that it removed, or sets a
-price (by `price` or `add`) where it set one.
+A change is *outdated* if it would be held without approval, and a change on FROM's list that was
+made later, to the same dish, adds the warning that it took off, adds the dish that it removed, or
+sets a price (by `price` or `add`) where it set one.
 
 Approve a change with `--approve NUMBER`, as FROM numbers it. A held change stays stranded, and is
-judged afresh next time. Each recovery is one entry in the log, and if another failover undoes it, the
-original change is set aside again, under a new number.
+judged afresh next time. Each recovery is one entry in the log, and if another failover undoes it,
+the original change is set aside again, under a new number.
 
 A copy *closes* a stranded change, and so drops it, when that change or its recovery enters its own
 history. To drop one without recovering it, use `dismiss DIR NUMBER`. That refuses a change that still
@@ -112,9 +112,10 @@ id and a link to the one before it. A promotion also names any that it was chose
 recovery has its original change. `checkpoint` has the menu, its position and the stranded changes,
 and replacing it is what commits a command. An undone entry leaves the history but stays in `log`.
 
-A command writes only to the copy that it read. If you move, remake or relink the folder meanwhile, it
-changes nothing and exits with 3. If that's just as it commits, the change may go to the copy that you
-moved away. If it's just as it reads, it may report damage that isn't there, so run it again.
+A command writes only to the copy that it read. If you move, remake or relink the folder meanwhile,
+it changes nothing and exits with 3. If that's just as it commits, the change may go to the copy
+that you moved away. If it's just as it reads, it may report damage that isn't there, so run it
+again.
 
 To replace a damaged copy, ship a healthy one to a new folder. Nothing is set aside for you then, so
 keep the old folder until you've read any stranded changes in its `checkpoint`, and any changes at
@@ -123,8 +124,9 @@ the end of its `log` that the healthy copy lacks.
 An edit rewrites the checkpoint, and a shipment reads only the entries in which two copies differ.
 With 1,000 dishes and 200,000 entries, an edit or a small shipment took about 3 ms, and a new replica
 0.4 s and 150 MB of memory. A promotion took 0.2 s, nearly all of it for the check. Recovering 20,000
-changes took 0.3 s. If they're all for dishes that aren't listed, `recover`, `menu`, `free` and
-`dismiss` each take about 3 s.
+changes took 0.3 s. Each change for a dish that isn't listed costs a search of the menu. With 20,000
+of those, `recover`, `menu`, `free` and `dismiss` each take seconds, and `recover` half a minute if
+they add different dishes. Long names with accents make that about ten times slower.
 
 ## Limits
 
@@ -137,8 +139,8 @@ changes took 0.3 s. If they're all for dishes that aren't listed, `recover`, `me
   another copy set it aside, then approving the earlier one still undoes it.
 - Entries past the checkpoint count as an unfinished command, and the next commit cuts them off. So
   don't put back an old `checkpoint` by itself: later warnings go without a word, and `check` passes.
-- Replace a copy by its whole folder. If you copy files into a folder while a command is writing there,
-  it notices a new `checkpoint`, but can miss one that arrives in the instant of its commit.
+- Replace a copy by its whole folder. If you copy files into a folder while a command is writing
+  there, it notices a new `checkpoint`, but can miss one that arrives in the instant of its commit.
 - A hand-made copy of a primary stays a primary, and takes edits, until it receives an entry. Editing
   one that's made of hard links (`cp -al`) damages the original's log. So make terminals with `ship`.
 - Two opposite choices that are made at the same moment may tie, and `ship` then asks again.
@@ -176,8 +178,8 @@ Of a copy's state in memory:
 - `free` picks just the dishes that neither contain nor may contain a named allergen, as far as that
   copy knows. Dishes whose names match count as one. It keeps each "may contain" line that's for a
   named allergen or a dish that it picks.
-- For each warning of a dish that it picks that's like a named allergen, `free` has a "may mean" line.
-  Which accents and widths it ignores is only tested.
+- For each warning of a dish that it picks that's like a named allergen, `free` has a "may mean"
+  line. Which accents and widths it ignores is only tested.
 
 Of what any command saves, including one that's added later:
 - Only a commit writes to a copy's files. A command makes one at most, and fails if that does.
@@ -196,7 +198,8 @@ the replay catches damage is only tested.
 These rules share some gaps:
 - **The proofs stop at the files.** They cover the state and entries that a commit is given, and not
   the bytes that it writes or that are read back. So surviving a kill or a power cut is only tested.
-- **They assume that the open folder holds the copy that the command read.** That's checked as it runs.
+- **They assume that the open folder holds the copy that the command read.** That's checked as it
+  runs.
 - **Which names match is only tested.**
 - **Reading the command line and printing the answer are only tested.** That includes passing on the
   allergens and approvals that you type, the dishes and warnings that `menu` and `free` print, and the
@@ -210,8 +213,8 @@ These rules share some gaps:
 - Whatever a command reads has to pass its checksum, and each entry has to be at the position that
   led to it. Every command reads the checkpoint and the log's last entry, but only `log`, `check`,
   `promote` and a first shipment read the whole history.
-- Before a commit opens the log or saves a checkpoint, the folder has to be at its path still, with the
-  checkpoint that was read.
+- Before a commit opens the log or saves a checkpoint, the folder has to be at its path still, with
+  the checkpoint that was read.
 - A checkpoint's stranded numbers have to go up, and stay within the count of those ever given.
 - A recovery has to be for its original's dish, and can't add a warning that the original didn't.
 - Each change that's applied or undone has to fit the menu. `check` replays them all, and compares
@@ -227,15 +230,16 @@ These rules share some gaps:
   loser's, and so that the winner can then ship. Random failovers among five copies try that.
 - That repeating a `recover` leaves the dishes as they were, and that approving old changes in any
   order doesn't undo a later one on the list. Thousands of random failovers try both.
-- The order of recoveries, which changes are outdated, which of the table's rows decides one, when `recover` refuses, and that an undone recovery
-  gives back its original's time, position and wording.
+- The order of recoveries, which changes are outdated, which of the table's rows decides one, when
+  `recover` refuses, and that an undone recovery gives back its original's time, position and
+  wording.
 - That commands which run at the same time act as if they took turns, apart from opposite choices.
 - That a command leaves alone a copy that takes its folder's place. The folder is moved, remade and
   relinked before each file operation of each command that writes.
 - Which names match, that an allergen is shown in the letters that were typed, and that one with a
   comma is refused.
-- Which allergens `free` names in its count, and whose spelling it queries. Which of them a "may mean"
-  line names if several are alike, and the order of those lines.
+- Which allergens `free` names in its count, and whose spelling it queries. Which of them a "may
+  mean" line names if several are alike, and the order of those lines.
 - That copies which an older build wrote still work.
 - That a command line becomes the right edit, that a command which is allowed gets as far as its
   commit, and the wording and printing of its output. Random edits, shipments, failovers and

@@ -1,5 +1,8 @@
 # Reviews
 
+These say what was true when they were written. Since then, both bugs have been fixed. So have the
+order of recoveries, old changes that beat later ones, and near spellings that went without a word.
+
 ## 2027-01-06, at 238eead
 
 ### Bugs, worst first
