@@ -94,8 +94,8 @@ test "a primary in a later term isn't promoted over a copy that's no rival" {
   })
 }
 
-// The rest of this file tests rules 6 and 8 of NOTES.md from what `log` prints, without regard to
-// terms or to who is whose rival.
+// The rest of this file tests rule 6 of NOTES.md from what `log` prints, without regard to terms or
+// to who is whose rival.
 
 // A promotion that was made over another copy, and that copy's log at the time.
 data Choice { promotion: Text, losing_log: List<Text> }
