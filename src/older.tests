@@ -8,6 +8,7 @@ with scenarios
 const older_files = embed "older_copies/"
 const failover_files = embed "older_failover/"
 const returned_files = embed "older_return/"
+const stranded_files = embed "older_stranded/"
 
 fn with_older_copies(story: fn()) {
   scenarios.run(main.main, autostart: false, () => {
@@ -19,6 +20,7 @@ fn with_older_copies(story: fn()) {
 fn every_file() -> List<Text?> {
   older_files.map(((path, _)) => read_file(path))
     + failover_files.map(((path, _)) => read_file(path))
+    + stranded_files.map(((path, _)) => read_file(path))
 }
 
 fn expect_failure(command: Str, exit_code: Int, word: Str) {
@@ -163,5 +165,36 @@ test "a change that an older build brought back is skipped, and is one change if
       "1 recovered, 0 held",
     ]
     expect ok("ship b a").starts_with("closed 2 stranded changes: #1, #2\n")
+  })
+}
+
+// office has set three changes aside to follow till.
+test "an older copy is read, takes over again, and recovers its own stranded changes" {
+  scenarios.run(main.main, autostart: false, () => {
+    for (path, contents) in stranded_files { write_file(path, contents) }
+    expect ok("stranded office") == """
+      #1 2027-01-06T13:00:24.298Z position 4, term 1: Satay: warning added: peanut
+      #2 2027-01-06T13:00:24.303Z position 5, term 1: Tart: removed (was 5.00, contains egg)
+      #3 2027-01-06T13:00:24.308Z position 6, term 1: Satay: price 8.50 -> 9.00
+
+      """
+    expect ok("log office") == """
+      2027-01-06T13:00:24.270Z position 1, term 1: became the primary
+      2027-01-06T13:00:24.276Z position 2, term 1: Satay: added at 8.50 (contains soy)
+      2027-01-06T13:00:24.281Z position 3, term 1: Tart: added at 5.00 (contains egg)
+      2027-01-06T13:00:24.313Z position 4, term 2: became the primary
+
+      """
+    expect ok("dismiss office 3") == "2 stranded changes left\n"
+    expect ok("promote office") == "position 5, term 3: became the primary\n"
+    expect ok("recover office office") == """
+      #1 position 6, term 3: Satay: warning added: peanut (recovered)
+      #2 held: Tart: removed (was 5.00, contains egg) (needs approval)
+      1 recovered, 1 held
+
+      """
+    expect ok("warn office SATAY Peanut") == "SATAY is already that way\n"
+    expect_failure("ship till office", 1, "earlier")
+    expect ok("check office") == "the menu matches the log at position 6, term 3\n"
   })
 }
