@@ -165,7 +165,7 @@ pub fn recover(from: Path, primary: Path, approved: [Size]) -> Text {
 
   stamps = changes.map(_ => new_stamp())
   done = recovery.recover_all(edit state, recent, changes, approved, stamps)
-  text = report.recovered(done)
+  text = report.recovery_text(done)
   if not done.entries.is_empty() { writer.commit(state, done.entries) }
   text
 }

@@ -53,8 +53,15 @@ pub fn Position.next_entry(self, term: Size, stamp: Stamp, take event: Event) ->
   Entry { position, follows: self, time: stamp.time, event }
 }
 
-// The entry that this one recovers, or else this one.
-pub fn Entry.original(self) -> Entry {
+// The change that this entry recovers, or else its own. A promotion has none.
+pub fn Entry.original(self) -> Original? {
+  if @recovers is some(first) { return first }
+  :changed(change) = @event else return none
+  Original { position: @position, follows: @follows, time: @time, change }
+}
+
+// The entry that this one recovers, or else this one. That's what is set aside if it's undone.
+pub fn Entry.original_entry(self) -> Entry {
   first = @recovers else return self
   Entry {
     position: first.position,

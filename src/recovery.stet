@@ -1,12 +1,10 @@
 // Recovers stranded changes onto a primary. Nothing here uses a file.
 import ./history { Entry, Original, Position, Stamp, gives_menu, has_change, lead }
-import ./menu { Change, Dish, Menu, Price, warns_of, with_warnings }
+import ./menu { Change, Dish, Menu, warns_of }
 import ./names
-import ./overtaking { LastDeeds }
+import ./outdated { LatestChanges }
+import ./redo { Hold }
 import ./state { Misfit, State, Stranded }
-
-// Why a change stays stranded.
-pub type Hold = not_listed | repriced(Price) | needs_approval
 
 pub type Outcome = skipped | held(Change, Hold) | recovered(Entry)
 
@@ -48,7 +46,7 @@ pub fn recover_all(
   }
 
   in_order = changes.sorted_by(stranded => stranded.order())
-  last_deeds = LastDeeds.of(in_order)
+  latest = LatestChanges.of(in_order)
   var known = Set.of(history.map(entry => entry.origin()))
   var outcomes = List<(Size, Outcome)>(), entries = List<Entry>()
   for at, stranded in in_order {
@@ -56,9 +54,10 @@ pub fn recover_all(
     invariant gives_menu(old state.menu, entries, state.menu)
     invariant are_safe(entries, changes, approved) and are_new(entries, history)
     invariant knows(known, history) and knows(known, entries)
-    invariant outcomes.size == at and every i in 0..at { fits(outcomes[i].1, in_order[i]) }
+    invariant outcomes.size == at
+      and every i in 0..at { holds_addition_only_if_unlisted(outcomes[i].1, in_order[i]) }
 
-    outcome = judge(edit state, edit known, stranded, approved, last_deeds, stamps[entries.size])
+    outcome = judge(edit state, edit known, stranded, approved, latest, stamps[entries.size])
     if outcome is :recovered(entry) { entries.push(entry) }
     outcomes.push((stranded.number, outcome))
   }
@@ -74,11 +73,14 @@ pub fn recover_all(
       if lists(state.menu, name) { listed.has(names.key(name)) }
     }
 
-    invariant every i in at..outcomes.size { fits(outcomes[i].1, in_order[i]) }
+    invariant every i in at..outcomes.size {
+      holds_addition_only_if_unlisted(outcomes[i].1, in_order[i])
+    }
+
     invariant every i in 0..at { not withholds_warning(outcomes[i].1, state.menu) }
 
     if not needs_second_look(outcomes[at].1, state.menu, listed) { continue }
-    outcome = judge(edit state, edit known, stranded, approved, last_deeds, stamps[entries.size])
+    outcome = judge(edit state, edit known, stranded, approved, latest, stamps[entries.size])
     if outcome is :recovered(entry) { entries.push(entry) }
     outcomes[at].1 = outcome
   }
@@ -109,11 +111,11 @@ fn judge(
   edit known: Set<Position>,
   stranded: Stranded,
   approved: [Size],
-  last_deeds: LastDeeds,
+  latest: LatestChanges,
   stamp: Stamp,
 ) -> Outcome {
   claim if succeeds {
-    fits(result, stranded) and not withholds_warning(result, state.menu)
+    holds_addition_only_if_unlisted(result, stranded) and not withholds_warning(result, state.menu)
   }
 
   claim every name: Text {
@@ -124,10 +126,11 @@ fn judge(
 
   if known.has(stranded.entry.origin()) { return :skipped }
 
-  original = original_of(stranded.entry)
+  original = stranded.entry.original() else fail Misfit { number: stranded.entry.position.number }
   is_approved = approved.has(stranded.number)
-  is_overtaken = last_deeds.overtake(stranded, original.change)
-  entry = recovery_of(state, original, is_approved, is_overtaken, stamp) catch Hold(hold) {
+  entry = entry_unless_held(
+    state, stranded, original, is_approved, latest, stamp,
+  ) catch Hold(hold) {
     return :held(original.change, hold)
   }
 
@@ -136,22 +139,15 @@ fn judge(
   :recovered(entry)
 }
 
-fn original_of(stranded: Entry) -> Original {
-  Entry { position, follows, time, event, .. } = stranded.original()
-  :changed(change) = event else fail Misfit { number: position.number }
-  Original { position, follows, time, change }
-}
-
 // Makes the entry that would come next, if the change isn't held.
-fn recovery_of(
+fn entry_unless_held(
   state: State,
+  stranded: Stranded,
   original: Original,
   is_approved: Bool,
-  is_overtaken: Bool,
+  latest: LatestChanges,
   stamp: Stamp,
 ) -> Entry {
-  proved require if is_overtaken { original.change.added_warnings().is_empty() }
-
   claim if succeeds { is_safe(result, original.change, is_approved) }
   claim if succeeds { result.origin() == original.position }
 
@@ -162,70 +158,10 @@ fn recovery_of(
 
   name = state.menu.spelling_of(original.change.name)
   before = state.menu.dish(name)
-  after = if is_overtaken {
-    // If it would be held without approval, it's outdated, and changes nothing even if approved.
-    recovered(before, original.change, false) catch Hold(_) { before }
-  } else {
-    recovered(before, original.change, is_approved)
-  }
-
+  after = latest.redo_unless_outdated(before, stranded, original.change, is_approved)
   change = Change { name, before, after }
   entry = state.position.next_entry(state.position.term, stamp, :changed(change))
   Entry { ..entry, recovers: Frozen.of(original) }
-}
-
-// Returns the primary's dish as recovering the change leaves it, which may be just as it was.
-pub fn recovered(dish: Dish?, change: Change, is_approved: Bool) -> Dish? {
-  // Without approval, no dish and no warning comes off the menu.
-  claim if succeeds and not is_approved and dish is not none { result is not none }
-  claim every allergen: Text {
-    if succeeds and not is_approved and warns_of(dish, allergen) { warns_of(result, allergen) }
-  }
-
-  // The dish has every warning that the change added, and gains no other.
-  claim if succeeds and change.after is some(after) {
-    every allergen in after.allergens {
-      warns_of(change.before, allergen)
-        or result is some(made)
-          and any warning in made.allergens { names.key(warning) == names.key(allergen) }
-    }
-  }
-
-  claim every allergen: Text {
-    if succeeds and warns_of(result, allergen) and not warns_of(dish, allergen) {
-      change.adds_warning(allergen)
-    }
-  }
-
-  // Without approval, no price is replaced but the one that the change itself replaced.
-  claim if succeeds and not is_approved and dish is some(listed) and result is some(made) {
-    made.price == listed.price or change.before?.price == listed.price
-  }
-
-  // A change isn't held if it adds a dish, or only adds warnings to a listed one, or is approved.
-  claim if change.before is none and change.after is not none { succeeds }
-  claim if dish is not none and (is_approved or change.only_adds_warnings()) { succeeds }
-
-  match (change.before, change.after, dish) {
-    (none, some(added), none) => added
-    (none, some(added), some(listed)) => with_warnings(listed, added.allergens)
-    (_, none, none) => none
-    (some(_), some(_), none) => fail Hold.not_listed
-    (_, none, some(_)) => if is_approved { none } else { fail Hold.needs_approval }
-    (some(before), some(after), some(listed)) => {
-      price = recovered_price(listed.price, before.price, after.price, is_approved)
-      dropped = change.dropped_warnings()
-      kept = listed.allergens.filter(name => not menu.has_name(dropped, name))
-      if kept != listed.allergens and not is_approved { fail Hold.needs_approval }
-      with_warnings(Dish { price, allergens: kept }, change.added_warnings())
-    }
-  }
-}
-
-fn recovered_price(listed: Price, before: Price, after: Price, is_approved: Bool) -> Price {
-  if after == before or after == listed { return listed }
-  if listed != before and not is_approved { fail Hold.repriced(listed) }
-  after
 }
 
 // Whether the entry leaves the change's dish with every warning that the change added, and takes
@@ -251,7 +187,7 @@ pub spec fn are_safe(entries: [Entry], changes: [Stranded], approved: [Size]) ->
   every entry in entries {
     any stranded in changes {
       entry.origin() == stranded.entry.origin()
-        and stranded.entry.original().event is :changed(original)
+        and stranded.entry.original_entry().event is :changed(original)
         and is_safe(entry, original, approved.has(stranded.number))
     }
   }
@@ -272,14 +208,14 @@ spec fn withholds_warning(outcome: Outcome, menu: Menu) -> Bool {
 }
 
 spec fn adds_dish(stranded: Stranded) -> Bool {
-  stranded.entry.original().event is :changed(change)
+  stranded.entry.original_entry().event is :changed(change)
     and change.before is none
     and change.after is not none
 }
 
 // Whether a first look could give this outcome. An `add` is never held, so the second look lists no
 // new dish, and a `warn` is held only in a way that gets one.
-spec fn fits(outcome: Outcome, stranded: Stranded) -> Bool {
+spec fn holds_addition_only_if_unlisted(outcome: Outcome, stranded: Stranded) -> Bool {
   if outcome is :held(change, hold) {
     not adds_dish(stranded) and (hold is :not_listed or not is_addition(change))
   }

@@ -5,7 +5,8 @@ import ./free { Answer, Likeness }
 import ./history { Entry, Fork, Position }
 import ./menu { Change, Dish }
 import ./names
-import ./recovery { Hold, Outcome, Recovery }
+import ./recovery { Outcome, Recovery }
+import ./redo { Hold }
 import ./state { MissingWarning, Reconciled, State, Stranded }
 
 fn listed(allergens: [Text]) -> Text { allergens.join(", ") }
@@ -96,7 +97,7 @@ fn outcome_line(outcome: Outcome) -> Text {
   }
 }
 
-pub fn recovered(recovery: Recovery) -> Text {
+pub fn recovery_text(recovery: Recovery) -> Text {
   var text = ""
   for (number, outcome) in recovery.outcomes.sorted_by(((number, _)) => number) {
     text.add("#{number} {outcome_line(outcome)}")

@@ -249,7 +249,7 @@ fn State.rewind(edit self, entries: [Entry]) {
 }
 
 spec fn State.has_set_aside(self, entry: Entry) -> Bool {
-  any stranded in @stranded { stranded.entry == entry.original() }
+  any stranded in @stranded { stranded.entry == entry.original_entry() }
 }
 
 // Whether the stranded list is the earlier one, and then the changes that are undone, each once and
@@ -261,13 +261,13 @@ pub spec fn State.accounts_for(self, earlier: State, undone: [Entry], added: [En
     and (every kept in earlier.stranded { @stranded.has(kept) or has_change(added, kept.entry) })
     and (every i in 0..changes.size {
       has_change(added, changes[i]) or any listed in @stranded {
-        listed.number == given + i + 1 and listed.entry == changes[i].original()
+        listed.number == given + i + 1 and listed.entry == changes[i].original_entry()
       }
     })
     and every listed in @stranded {
       earlier.stranded.has(listed)
         or given < listed.number <= given + changes.size
-          and listed.entry == changes[listed.number - given - 1].original()
+          and listed.entry == changes[listed.number - given - 1].original_entry()
     }
 }
 
@@ -278,7 +278,7 @@ fn State.set_aside(edit self, entries: [Entry]) {
     and @stranded_ever == old @stranded_ever + changes.size
   claim every i in 0..kept { @stranded[i] == (old @stranded)[i] }
   claim every i in 0..changes.size {
-    @stranded[kept + i].entry == changes[i].original()
+    @stranded[kept + i].entry == changes[i].original_entry()
       and @stranded[kept + i].number == old @stranded_ever + i + 1
   }
 
@@ -289,7 +289,7 @@ fn State.set_aside(edit self, entries: [Entry]) {
   for entry in entries {
     if entry.event is not :changed(_) { continue }
     @stranded_ever += 1
-    @stranded.push(Stranded { number: @stranded_ever, entry: entry.original() })
+    @stranded.push(Stranded { number: @stranded_ever, entry: entry.original_entry() })
   }
 }
 
@@ -403,7 +403,7 @@ pub fn State.follow(edit self, fork: Fork) -> Reconciled {
   // original of a recovery may spell the dish another way.
   claim every entry in fork.ours, name: Text, allergen: Text {
     if succeeds and adds_warning(entry, name, allergen) and not has_change(fork.theirs, entry) {
-      entry.original().event is :changed(original)
+      entry.original_entry().event is :changed(original)
         and names.key(original.name) == names.key(name)
         and (@shows(original.name, allergen) or any warning in @missing_warnings() {
           warning.dish == original.name and warning.allergen == allergen
@@ -422,8 +422,9 @@ pub fn State.follow(edit self, fork: Fork) -> Reconciled {
   closed = @close(fork.theirs)
   prove every entry in fork.ours, name: Text, allergen: Text {
     if adds_warning(entry, name, allergen) and not has_change(fork.theirs, entry) {
-      entry.original().event is :changed(original) and any stranded in @stranded {
-        stranded.entry == entry.original() and adds_warning(stranded.entry, original.name, allergen)
+      entry.original_entry().event is :changed(original) and any stranded in @stranded {
+        stranded.entry == entry.original_entry()
+          and adds_warning(stranded.entry, original.name, allergen)
       }
     }
   }
