@@ -1,6 +1,6 @@
 // Recovers stranded changes onto a primary. Nothing here uses a file.
 import ./history { Entry, Original, Position, Stamp, gives_menu, has_change, lead }
-import ./menu { Change, Dish, Menu, warns_of }
+import ./menu { Change, Menu, warns_of }
 import ./names
 import ./outdated { LatestChanges }
 import ./redo { Hold }
@@ -46,28 +46,27 @@ pub fn recover_all(
   }
 
   in_order = changes.sorted_by(stranded => stranded.order())
-  latest = LatestChanges.of(in_order)
-  var known = Set.of(history.map(entry => entry.origin()))
-  var outcomes = List<(Size, Outcome)>(), entries = List<Entry>()
+  known = Set.of(history.map(entry => entry.origin()))
+  var run = Run { history, approved, stamps, latest: LatestChanges.of(in_order), known }
+  var outcomes = List<(Size, Outcome)>()
   for at, stranded in in_order {
-    invariant lead(old state.position, entries, state.position)
-    invariant gives_menu(old state.menu, entries, state.menu)
-    invariant are_safe(entries, changes, approved) and are_new(entries, history)
-    invariant knows(known, history) and knows(known, entries)
+    invariant lead(old state.position, run.entries, state.position)
+    invariant gives_menu(old state.menu, run.entries, state.menu)
+    invariant are_safe(run.entries, changes, approved)
     invariant outcomes.size == at
-      and every i in 0..at { holds_addition_only_if_unlisted(outcomes[i].1, in_order[i]) }
+    invariant every i in 0..at { holds_addition_only_if_unlisted(outcomes[i].1, in_order[i]) }
 
-    outcome = judge(edit state, edit known, stranded, approved, latest, stamps[entries.size])
-    if outcome is :recovered(entry) { entries.push(entry) }
-    outcomes.push((stranded.number, outcome))
+    outcomes.push((stranded.number, run.judge(edit state, stranded)))
   }
 
+  // A later change may have taken away the reason for a hold, as by adding the dish that a warning
+  // is for. So those changes get a second look. If that were left for the next run, a dish would be
+  // listed without its warning, and repeating a `recover` would change the dishes.
   listed = Set.of(state.menu.dishes.keys().map(name => names.key(name)))
   for at, stranded in in_order {
-    invariant lead(old state.position, entries, state.position)
-    invariant gives_menu(old state.menu, entries, state.menu)
-    invariant are_safe(entries, changes, approved) and are_new(entries, history)
-    invariant knows(known, history) and knows(known, entries)
+    invariant lead(old state.position, run.entries, state.position)
+    invariant gives_menu(old state.menu, run.entries, state.menu)
+    invariant are_safe(run.entries, changes, approved)
     invariant outcomes.size == in_order.size
     invariant every name: Text {
       if lists(state.menu, name) { listed.has(names.key(name)) }
@@ -79,19 +78,17 @@ pub fn recover_all(
 
     invariant every i in 0..at { not withholds_warning(outcomes[i].1, state.menu) }
 
-    if not needs_second_look(outcomes[at].1, state.menu, listed) { continue }
-    outcome = judge(edit state, edit known, stranded, approved, latest, stamps[entries.size])
-    if outcome is :recovered(entry) { entries.push(entry) }
-    outcomes[at].1 = outcome
+    if needs_second_look(outcomes[at].1, state.menu, listed) {
+      outcomes[at].1 = run.judge(edit state, stranded)
+    }
   }
 
-  _ = state.close(entries)
-  Recovery { outcomes, entries }
+  _ = state.close(run.entries)
+  Recovery { outcomes, entries: run.entries }
 }
 
-// Whether a later change may have taken away the reason for a hold. If that were left for the next
-// run to find, repeating a `recover` would change the dishes. `listed` has the menu's keys, since
-// searching the menu for a dish that it lacks is slow.
+// Whether the reason for a hold may have gone. `listed` has the menu's keys, since searching the
+// menu for a dish that it lacks is slow.
 fn needs_second_look(outcome: Outcome, menu: Menu, listed: Set<Text>) -> Bool {
   :held(change, hold) = outcome else return false
   if not listed.has(names.key(change.name)) { return false }
@@ -105,15 +102,21 @@ fn needs_second_look(outcome: Outcome, menu: Menu, listed: Set<Text>) -> Bool {
   }
 }
 
-// Recovers the change, unless it's held or is one of those that the primary is `known` to have.
-fn judge(
-  edit state: State,
-  edit known: Set<Position>,
-  stranded: Stranded,
+// One run of `recover`, as far as it has got.
+type Run {
+  history: [Entry],
   approved: [Size],
+  stamps: [Stamp],
   latest: LatestChanges,
-  stamp: Stamp,
-) -> Outcome {
+  known: Set<Position>,  // These are the origins of the changes that the primary has.
+  entries: List<Entry> = [],
+}
+  // It knows of every change that the primary has, and so makes none twice.
+  claim knows(@known, @history) and knows(@known, @entries)
+  claim are_new(@entries, @history)
+
+// Recovers the change, unless it's held or the primary has it already.
+fn Run.judge(edit self, edit state: State, stranded: Stranded) -> Outcome {
   claim if succeeds {
     holds_addition_only_if_unlisted(result, stranded) and not withholds_warning(result, state.menu)
   }
@@ -124,31 +127,25 @@ fn judge(
     }
   }
 
-  if known.has(stranded.entry.origin()) { return :skipped }
+  if @known.has(stranded.entry.origin()) { return :skipped }
 
   original = stranded.entry.original() else fail Misfit { number: stranded.entry.position.number }
-  is_approved = approved.has(stranded.number)
-  entry = entry_unless_held(
-    state, stranded, original, is_approved, latest, stamp,
-  ) catch Hold(hold) {
+  entry = @entry_unless_held(state, stranded, original) catch Hold(hold) {
     return :held(original.change, hold)
   }
 
   state.apply(entry)
-  known.add(entry.origin())
+  @known.add(entry.origin())
+  @entries.push(entry)
   :recovered(entry)
 }
 
 // Makes the entry that would come next, if the change isn't held.
-fn entry_unless_held(
-  state: State,
-  stranded: Stranded,
-  original: Original,
-  is_approved: Bool,
-  latest: LatestChanges,
-  stamp: Stamp,
-) -> Entry {
-  claim if succeeds { is_safe(result, original.change, is_approved) }
+fn Run.entry_unless_held(self, state: State, stranded: Stranded, original: Original) -> Entry {
+  claim if succeeds {
+    is_safe(result, original.change, @approved.has(stranded.number))
+  }
+
   claim if succeeds { result.origin() == original.position }
 
   // A change that adds a dish or warnings is held only if it needs a dish that isn't listed.
@@ -158,11 +155,14 @@ fn entry_unless_held(
 
   name = state.menu.spelling_of(original.change.name)
   before = state.menu.dish(name)
-  after = latest.redo_unless_outdated(before, stranded, original.change, is_approved)
+  is_approved = @approved.has(stranded.number)
+  after = @latest.redo_unless_outdated(before, stranded, original.change, is_approved)
   change = Change { name, before, after }
-  entry = state.position.next_entry(state.position.term, stamp, :changed(change))
+  entry = state.position.next_entry(state.position.term, @stamps[@entries.size], :changed(change))
   Entry { ..entry, recovers: Frozen.of(original) }
 }
+
+// The rest of this file defines the terms that claims use.
 
 // Whether the entry leaves the change's dish with every warning that the change added, and takes
 // neither the dish nor a warning off the menu unless that's approved.
@@ -213,8 +213,8 @@ spec fn adds_dish(stranded: Stranded) -> Bool {
     and change.after is not none
 }
 
-// Whether a first look could give this outcome. An `add` is never held, so the second look lists no
-// new dish, and a `warn` is held only in a way that gets one.
+// An `add` is never held, so the second look lists no new dish. A `warn` is held only if its dish
+// isn't listed, so it gets that look.
 spec fn holds_addition_only_if_unlisted(outcome: Outcome, stranded: Stranded) -> Bool {
   if outcome is :held(change, hold) {
     not adds_dish(stranded) and (hold is :not_listed or not is_addition(change))

@@ -1,5 +1,5 @@
 import random
-import ./menu { Edit, Price }
+import ./menu { Dish, Edit, Price }
 import ./redo { tart }
 
 const stamp = Stamp { id: 1, time: Moment.epoch() }
