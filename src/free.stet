@@ -1,5 +1,5 @@
 // Which dishes a guest can have, given the allergens that they have to avoid.
-import ./menu { Dish, has_name, mentions }
+import ./menu { Dish, has_name, has_matching_warning }
 import ./names
 import ./state { MissingWarning, State }
 
@@ -137,7 +137,10 @@ pub fn answer(state: State, named: [Text]) -> Answer {
   }
 
   // No guest is offered a dish that contains their allergen, or that may.
-  claim every _, dish in result.dishes, allergen in named { not mentions(dish, allergen) }
+  claim every _, dish in result.dishes, allergen in named {
+    not has_matching_warning(dish, allergen)
+  }
+
   claim every name, _ in result.dishes, warning in state.missing_warnings() {
     if names.key(warning.dish) == names.key(name) { not has_name(named, warning.allergen) }
   }

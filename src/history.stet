@@ -1,6 +1,6 @@
 // The entries of a log, and the positions that tell one history from another.
 import json { Json }
-import ./menu { Change, Dish, Menu, warns_of }
+import ./menu { Change, Dish, Menu, has_exact_warning }
 import ./names
 
 // A point in one history. Two copies can each write an entry with the same number, even in the same
@@ -206,13 +206,13 @@ proof fn records_join(first: [Entry], second: [Entry], name: Str) {
 pub spec fn adds_warning(entry: Entry, name: Str, allergen: Str) -> Bool {
   entry.event is :changed(change)
     and change.name == name
-    and not warns_of(change.before, allergen)
-    and warns_of(change.after, allergen)
+    and not has_exact_warning(change.before, allergen)
+    and has_exact_warning(change.after, allergen)
 }
 
 pub spec fn drops_warning(entry: Entry, name: Str, allergen: Str) -> Bool {
   entry.event is :changed(change)
     and change.name == name
-    and warns_of(change.before, allergen)
-    and not warns_of(change.after, allergen)
+    and has_exact_warning(change.before, allergen)
+    and not has_exact_warning(change.after, allergen)
 }

@@ -26,7 +26,8 @@ pub data Menu { dishes: Map<Text, Dish> = Map() }
 pub Menu is Json
 pub Change is Json
 
-pub fn warns_of(dish: Dish?, allergen: Str) -> Bool {
+// Whether the dish has this warning, in just this spelling.
+pub fn has_exact_warning(dish: Dish?, allergen: Str) -> Bool {
   // Most claims about warnings are worded with this function, so it has one of its own.
   claim result == (dish is some(listed) and any warning in listed.allergens { warning == allergen })
 
@@ -38,13 +39,17 @@ pub fn has_name(listed: [Text], name: Str) -> Bool {
   listed.any(other => names.key(other) == key)
 }
 
-// Like `warns_of`, however the dish spells the allergen. "Eiweiß" and "EIWEISS" are one warning.
-pub fn mentions(dish: Dish?, allergen: Str) -> Bool {
-  claim result
-    == (dish is some(listed)
-      and any warning in listed.allergens { names.key(warning) == names.key(allergen) })
+// Whether the dish has this warning in any spelling. "Eiweiß" and "EIWEISS" are one warning.
+pub fn has_matching_warning(dish: Dish?, allergen: Str) -> Bool {
+  claim result == has_warning_with_key_of(dish, allergen)
 
   dish is some(listed) and has_name(listed.allergens, allergen)
+}
+
+// What `has_matching_warning` means. Claims use this, so they don't rest on the code's own search.
+pub spec fn has_warning_with_key_of(dish: Dish?, allergen: Str) -> Bool {
+  dish is some(listed)
+    and any warning in listed.allergens { names.key(warning) == names.key(allergen) }
 }
 
 fn Dish.is_same_as(self, other: Dish) -> Bool {
@@ -58,9 +63,7 @@ pub fn with_warnings(take dish: Dish, allergens: [Text]) -> Dish {
     (old dish).allergens.has(allergen) or allergens.has(allergen)
   }
 
-  claim every allergen in allergens {
-    any warning in result.allergens { names.key(warning) == names.key(allergen) }
-  }
+  claim every allergen in allergens { has_warning_with_key_of(result, allergen) }
 
   for allergen in allergens {
     if not has_name(dish.allergens, allergen) { dish.allergens.push(allergen) }
@@ -73,16 +76,14 @@ pub fn with_warnings(take dish: Dish, allergens: [Text]) -> Dish {
 pub fn edited(dish: Dish?, request: Edit) -> Dish? {
   // A warning goes only if the manager names it, or removes the dish.
   claim every allergen: Text {
-    if succeeds and warns_of(dish, allergen) and not warns_of(result, allergen) {
+    if succeeds and has_exact_warning(dish, allergen) and not has_exact_warning(result, allergen) {
       request is :remove or request is :unwarn(named) and names.key(named) == names.key(allergen)
     }
   }
 
   // Every warning that the manager gives is on the dish, and a listed dish never refuses one.
   claim if succeeds and request is :add(_, allergens) | :warn(allergens) {
-    result is some(made) and every allergen in allergens {
-      any warning in made.allergens { names.key(warning) == names.key(allergen) }
-    }
+    result is not none and every allergen in allergens { has_warning_with_key_of(result, allergen) }
   }
 
   claim if dish is not none and request is :warn(_) { succeeds }
@@ -109,7 +110,7 @@ pub fn edited(dish: Dish?, request: Edit) -> Dish? {
 }
 
 pub spec fn Change.adds_warning(self, allergen: Str) -> Bool {
-  warns_of(@after, allergen) and not warns_of(@before, allergen)
+  has_exact_warning(@after, allergen) and not has_exact_warning(@before, allergen)
 }
 
 pub spec fn Change.only_adds_warnings(self) -> Bool {
@@ -121,11 +122,12 @@ pub spec fn Change.only_adds_warnings(self) -> Bool {
 
 pub fn Change.added_warnings(self) -> List<Text> {
   claim every allergen: Text {
-    result.has(allergen) == (warns_of(@after, allergen) and not warns_of(@before, allergen))
+    result.has(allergen)
+      == (has_exact_warning(@after, allergen) and not has_exact_warning(@before, allergen))
   }
 
   dish = @after else return []
-  dish.allergens.filter(allergen => not warns_of(@before, allergen))
+  dish.allergens.filter(allergen => not has_exact_warning(@before, allergen))
 }
 
 // The warnings that the change took off a dish that it left on the menu. An older build may have
@@ -133,6 +135,12 @@ pub fn Change.added_warnings(self) -> List<Text> {
 pub fn Change.dropped_warnings(self) -> List<Text> {
   (some(before), some(after)) = (@before, @after) else return []
   before.allergens.filter(allergen => not has_name(after.allergens, allergen))
+}
+
+// Like `dropped_warnings`, but it has each spelling that went, even if a matching one stayed.
+pub fn Change.dropped_spellings(self) -> List<Text> {
+  (some(before), some(after)) = (@before, @after) else return []
+  before.allergens.filter(allergen => not after.allergens.has(allergen))
 }
 
 pub fn Menu.dish(self, name: Str) -> Dish? { @dishes.get(name) }

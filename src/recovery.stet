@@ -1,6 +1,6 @@
 // Recovers stranded changes onto a primary. Nothing here uses a file.
 import ./history { Entry, Original, Position, Stamp, gives_menu, has_change, lead }
-import ./menu { Change, Menu, warns_of }
+import ./menu { Change, Menu, has_exact_warning, has_warning_with_key_of }
 import ./names
 import ./outdated { LatestChanges }
 import ./redo { Hold }
@@ -171,14 +171,15 @@ spec fn is_safe(entry: Entry, original: Change, is_approved: Bool) -> Bool {
     and names.key(change.name) == names.key(original.name)
     and (if original.after is some(after) {
       every allergen in after.allergens {
-        warns_of(original.before, allergen)
-          or change.after is some(made)
-            and any warning in made.allergens { names.key(warning) == names.key(allergen) }
+        has_exact_warning(original.before, allergen)
+          or has_warning_with_key_of(change.after, allergen)
       }
     })
     and (is_approved or change.before is none or change.after is not none)
     and every allergen: Text {
-      if warns_of(change.before, allergen) and not is_approved { warns_of(change.after, allergen) }
+      if has_exact_warning(change.before, allergen) and not is_approved {
+        has_exact_warning(change.after, allergen)
+      }
     }
 }
 

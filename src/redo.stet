@@ -1,6 +1,5 @@
 // What recovering one change does to the primary's dish, or why the change is held.
-import ./menu { Change, Dish, Price, warns_of, with_warnings }
-import ./names
+import ./menu { Change, Dish, Price, has_exact_warning, has_warning_with_key_of, with_warnings }
 
 // Why a change stays stranded.
 pub type Hold = not_listed | repriced(Price) | needs_approval
@@ -10,20 +9,20 @@ pub fn dish_after_recovery(dish: Dish?, change: Change, is_approved: Bool) -> Di
   // Without approval, no dish and no warning comes off the menu.
   claim if succeeds and not is_approved and dish is not none { result is not none }
   claim every allergen: Text {
-    if succeeds and not is_approved and warns_of(dish, allergen) { warns_of(result, allergen) }
+    if succeeds and not is_approved and has_exact_warning(dish, allergen) {
+      has_exact_warning(result, allergen)
+    }
   }
 
   // The dish has every warning that the change added, and gains no other.
   claim if succeeds and change.after is some(after) {
     every allergen in after.allergens {
-      warns_of(change.before, allergen)
-        or result is some(made)
-          and any warning in made.allergens { names.key(warning) == names.key(allergen) }
+      has_exact_warning(change.before, allergen) or has_warning_with_key_of(result, allergen)
     }
   }
 
   claim every allergen: Text {
-    if succeeds and warns_of(result, allergen) and not warns_of(dish, allergen) {
+    if succeeds and has_exact_warning(result, allergen) and not has_exact_warning(dish, allergen) {
       change.adds_warning(allergen)
     }
   }

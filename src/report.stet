@@ -3,7 +3,7 @@ import time
 import unicode
 import ./free { Answer, Likeness }
 import ./history { Entry, Fork, Position }
-import ./menu { Change, Dish }
+import ./menu { Change, Dish, Price }
 import ./names
 import ./recovery { Outcome, Recovery }
 import ./redo { Hold }
@@ -15,12 +15,15 @@ fn warnings(dish: Dish) -> Text {
   if dish.allergens.is_empty() { "no warnings" } else { "contains {listed(dish.allergens)}" }
 }
 
-fn differences(before: Dish, after: Dish) -> Text {
-  added = after.allergens.filter(allergen => not before.allergens.has(allergen))
-  dropped = before.allergens.filter(allergen => not after.allergens.has(allergen))
+fn differences(change: Change, old_price: Price, new_price: Price) -> Text {
+  added = change.added_warnings()
+
+  // A line says all that its entry did. `dropped_warnings` would leave it blank for a change that
+  // took off just one of two matching spellings.
+  dropped = change.dropped_spellings()
 
   var parts = List<Text>()
-  if before.price != after.price { parts.push("price {before.price} -> {after.price}") }
+  if old_price != new_price { parts.push("price {old_price} -> {new_price}") }
   if not added.is_empty() { parts.push("warning added: {listed(added)}") }
   if not dropped.is_empty() { parts.push("warning taken off: {listed(dropped)}") }
   parts.join("; ")
@@ -30,7 +33,7 @@ fn change_text(change: Change) -> Text {
   what = match (change.before, change.after) {
     (none, some(dish)) => "added at {dish.price} ({warnings(dish)})"
     (some(dish), none) => "removed (was {dish.price}, {warnings(dish)})"
-    (some(before), some(after)) if before != after => differences(before, after)
+    (some(before), some(after)) if before != after => differences(change, before.price, after.price)
     else => "no change"
   }
 

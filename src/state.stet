@@ -4,7 +4,7 @@ import ./history {
   Entry, Fork, Position, Stamp, adds_warning, drops_warning, gives, gives_menu, has_change,
   has_consent, lead, needs_choice, replayed,
 }
-import ./menu { Dish, Edit, Menu, mentions, warns_of }
+import ./menu { Dish, Edit, Menu, has_exact_warning, has_matching_warning, has_warning_with_key_of }
 import ./names
 
 pub type Role = primary | replica
@@ -73,11 +73,13 @@ pub fn State.is_empty(self) -> Bool { @position.number == 0 }
 // Whether a stranded change has ever had this number, even if it's no longer listed.
 pub fn State.has_given(self, number: Size) -> Bool { 1 <= number <= @stranded_ever }
 
-spec fn State.warns(self, name: Str, allergen: Str) -> Bool { warns_of(@menu.dish(name), allergen) }
+spec fn State.has_exact_warning(self, name: Str, allergen: Str) -> Bool {
+  has_exact_warning(@menu.dish(name), allergen)
+}
 
-// Like `warns`, however the menu spells the dish and the allergen.
-spec fn State.shows(self, name: Str, allergen: Str) -> Bool {
-  mentions(@menu.dish(@menu.spelling_of(name)), allergen)
+// Like `has_exact_warning`, however the menu spells the dish and the allergen.
+spec fn State.has_matching_warning(self, name: Str, allergen: Str) -> Bool {
+  has_matching_warning(@menu.dish(@menu.spelling_of(name)), allergen)
 }
 
 // Moves forward by one entry.
@@ -115,7 +117,9 @@ pub fn State.edit_dish(edit self, name: Str, request: Edit, stamp: Stamp) -> Ent
 
   // A warning goes only if the manager names it and its dish, or removes the dish.
   claim every other: Text, allergen: Text {
-    if succeeds and (old self).warns(other, allergen) and not @warns(other, allergen) {
+    if succeeds
+        and (old self).has_exact_warning(other, allergen)
+        and not @has_exact_warning(other, allergen) {
       other == (old self).menu.spelling_of(name)
         and (request is :remove
           or request is :unwarn(named) and names.key(named) == names.key(allergen))
@@ -131,9 +135,8 @@ pub fn State.edit_dish(edit self, name: Str, request: Edit, stamp: Stamp) -> Ent
   }
 
   claim if succeeds and request is :add(_, allergens) | :warn(allergens) {
-    @menu.dish(listed) is some(dish) and every allergen in allergens {
-      any warning in dish.allergens { names.key(warning) == names.key(allergen) }
-    }
+    @menu.dish(listed) is some(dish)
+      and every allergen in allergens { has_warning_with_key_of(dish, allergen) }
   }
 
   if @role is not :primary { fail NotPrimary {} }
@@ -188,7 +191,9 @@ fn State.advance(edit self, entries: [Entry]) {
   }
 
   claim every name: Text, allergen: Text {
-    if succeeds and (old self).warns(name, allergen) and not @warns(name, allergen) {
+    if succeeds
+        and (old self).has_exact_warning(name, allergen)
+        and not @has_exact_warning(name, allergen) {
       any entry in entries { drops_warning(entry, name, allergen) }
     }
   }
@@ -223,7 +228,9 @@ fn State.rewind(edit self, entries: [Entry]) {
   }
 
   claim every name: Text, allergen: Text {
-    if succeeds and (old self).warns(name, allergen) and not @warns(name, allergen) {
+    if succeeds
+        and (old self).has_exact_warning(name, allergen)
+        and not @has_exact_warning(name, allergen) {
       any entry in entries { adds_warning(entry, name, allergen) }
     }
   }
@@ -390,7 +397,9 @@ pub fn State.follow(edit self, fork: Fork) -> Reconciled {
   // If a warning has gone, either the new history took it off, or it's there for the manager to
   // read, or the change that added it was closed.
   claim every name: Text, allergen: Text {
-    if succeeds and (old self).warns(name, allergen) and not @warns(name, allergen) {
+    if succeeds
+        and (old self).has_exact_warning(name, allergen)
+        and not @has_exact_warning(name, allergen) {
       (any entry in fork.theirs { drops_warning(entry, name, allergen) })
         or any entry in fork.ours {
           adds_warning(entry, name, allergen)
@@ -405,7 +414,7 @@ pub fn State.follow(edit self, fork: Fork) -> Reconciled {
     if succeeds and adds_warning(entry, name, allergen) and not has_change(fork.theirs, entry) {
       entry.original_entry().event is :changed(original)
         and names.key(original.name) == names.key(name)
-        and (@shows(original.name, allergen) or any warning in @missing_warnings() {
+        and (@has_matching_warning(original.name, allergen) or any warning in @missing_warnings() {
           warning.dish == original.name and warning.allergen == allergen
         })
     }
@@ -470,7 +479,7 @@ proof fn number_is_unique(stranded: [Stranded], number: Int) {
 // Whether the list has each warning that this change added and the menu lacks.
 spec fn State.lists_missing(self, stranded: Stranded, missing: [MissingWarning]) -> Bool {
   every dish: Text, allergen: Text {
-    if adds_warning(stranded.entry, dish, allergen) and not @shows(dish, allergen) {
+    if adds_warning(stranded.entry, dish, allergen) and not @has_matching_warning(dish, allergen) {
       missing.has(MissingWarning { number: stranded.number, dish, allergen })
     }
   }
@@ -480,7 +489,7 @@ pub fn State.missing_warnings(self) -> List<MissingWarning> {
   // It has every warning that a stranded change added and the menu lacks, and no other.
   claim every stranded in @stranded { @lists_missing(stranded, result) }
   claim every warning in result {
-    not @shows(warning.dish, warning.allergen) and any stranded in @stranded {
+    not @has_matching_warning(warning.dish, warning.allergen) and any stranded in @stranded {
       stranded.number == warning.number
         and adds_warning(stranded.entry, warning.dish, warning.allergen)
     }
@@ -498,14 +507,14 @@ pub fn State.missing_warnings(self) -> List<MissingWarning> {
     for next, allergen in added {
       invariant every warning in earlier { missing.has(warning) }
       invariant every done in added[..next] {
-        @shows(change.name, done) or missing.has(MissingWarning {
+        @has_matching_warning(change.name, done) or missing.has(MissingWarning {
           number: stranded.number,
           dish: change.name,
           allergen: done,
         })
       }
 
-      if mentions(dish, allergen) { continue }
+      if has_matching_warning(dish, allergen) { continue }
       missing.push(MissingWarning { number: stranded.number, dish: change.name, allergen })
     }
   }
