@@ -2,7 +2,7 @@
 import json { Json }
 import ./history {
   Entry, Fork, Position, Stamp, adds_warning, drops_warning, gives, gives_menu, has_change,
-  has_consent, lead, needs_choice,
+  has_consent, keeps_menu_true, lead, needs_choice,
 }
 import ./menu { Dish, Edit, Menu, has_exact_warning, has_matching_warning, has_warning_with_key_of }
 import ./names

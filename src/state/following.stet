@@ -16,93 +16,41 @@ pub type Objection =
 // undone first. After a Misfit the state is partly changed, and has to be thrown away.
 pub fn State.follow(edit self, fork: Fork) -> Reconciled {
   // If each dish was what our entries made of it since the fork, it's now what theirs make of it.
-  claim every name: Text, at_fork: Dish? {
-    if succeeds and gives(at_fork, fork.ours, name, (old self).menu.dish(name)) {
-      gives(at_fork, fork.theirs, name, @menu.dish(name))
-    }
-  }
+  claim if succeeds { keeps_menu_true(old @menu, fork.ours, fork.theirs, @menu) }
 
-  // If both logs are true, a copy that's only behind, or that meets a later term of the same menu,
-  // does follow, unless that's a rival which wasn't chosen. It then has the other's dishes.
+  // A copy that ought to follow does, and then has the other's dishes.
   claim every at_fork: Menu, their_menu: Menu {
-    if lead(fork.shared, fork.ours, old @position)
-        and lead(fork.shared, fork.theirs, fork.their_position())
-        and gives_menu(at_fork, fork.ours, old @menu)
-        and gives_menu(at_fork, fork.theirs, their_menu)
-        and (fork.ours.size == 0
-          or fork.shared != history.beginning
-            and fork.their_position().term > old @position.term
-            and not needs_choice(fork.theirs, fork.ours)) {
+    if (old self).ought_to_follow(fork, at_fork, their_menu) {
       succeeds and every name: Text { @menu.dish(name) == their_menu.dish(name) }
     }
   }
 
   // Each objection is given in just one situation, and changes nothing.
-  spec has_own = fork.ours.size > 0
-  spec has_diverged = has_own and fork.shared != history.beginning
-  spec our_term = old @position.term
-  spec their_term = fork.their_position().term
-  spec is_undecided = their_term < our_term and needs_choice(fork.ours, fork.theirs)
-    or their_term > our_term and needs_choice(fork.theirs, fork.ours)
-  claim if lead(fork.shared, fork.ours, old @position) {
-    (fails Objection.unrelated) == (has_own and fork.shared == history.beginning)
-      and (fails Objection.superseded)
-        == (has_diverged and their_term < our_term and not is_undecided)
-      and (fails Objection.behind)
-        == (has_diverged and their_term == our_term and fork.theirs.size == 0)
-      and (fails Objection.tied)
-        == (has_diverged and their_term == our_term and fork.theirs.size > 0)
-      and (fails Objection.undecided) == (has_diverged and is_undecided)
+  claim every objection: Objection {
+    if lead(fork.shared, fork.ours, old @position) {
+      (fails Objection(given) and given == objection) == is_due(objection, fork, old @position.term)
+    }
   }
 
   claim if fails Objection(_) { identical(self, old self) }
-
   claim if succeeds {
     @role is :replica and lead(fork.shared, fork.theirs, @position)
   }
 
-  // Only a later term can have anything undone, and every change that's undone is set aside.
+  // Only a later term can have anything undone, and a promotion only if the manager chose that.
   claim if succeeds and fork.ours.size > 0 { @position.term > old @position.term }
-  claim every entry in fork.ours {
-    if succeeds and entry.event is :changed(_) {
-      @has_set_aside(entry) or has_change(fork.theirs, entry)
-    }
-  }
+  claim if succeeds { has_consent(fork.ours, fork.theirs) }
 
-  // Nothing else is set aside, and nothing twice. Just the changes that arrive are closed.
+  // Just what's undone is set aside, and only once. Just the changes that arrive are closed.
+  claim if succeeds { @keeps_undone_changes(fork) }
   claim if succeeds { @accounts_for(old self, fork.ours, fork.theirs) }
   claim if succeeds {
     every change in @stranded { not has_change(fork.theirs, change.entry) }
   }
 
-  // A copy never forgets a promotion, whatever the other's term, unless the manager chose that.
-  claim if succeeds { has_consent(fork.ours, fork.theirs) }
-
-  // If a warning has gone, either the new history took it off, or it's there for the manager to
-  // read, or the change that added it was closed.
-  claim every name: Text, allergen: Text {
-    if succeeds
-        and (old self).has_exact_warning(name, allergen)
-        and not @has_exact_warning(name, allergen) {
-      (any entry in fork.theirs { drops_warning(entry, name, allergen) })
-        or any entry in fork.ours {
-          adds_warning(entry, name, allergen)
-            and (@has_set_aside(entry) or has_change(fork.theirs, entry))
-        }
-    }
-  }
-
-  // Someone who reads only this copy's menu isn't left unwarned by a change that's set aside. The
-  // original of a recovery may spell the dish another way.
-  claim every entry in fork.ours, name: Text, allergen: Text {
-    if succeeds and adds_warning(entry, name, allergen) and not has_change(fork.theirs, entry) {
-      entry.original_entry().event is :changed(original)
-        and names.key(original.name) == names.key(name)
-        and (@has_matching_warning(original.name, allergen) or any warning in @missing_warnings() {
-          warning.dish == original.name and warning.allergen == allergen
-        })
-    }
-  }
+  // No warning silently vanishes.
+  claim if succeeds { @explains_lost_warnings(old self, fork) }
+  claim if succeeds { @shows_undone_warnings(fork, @missing_warnings()) }
 
   if objection_to(fork) is some(objection) { fail objection }
   kept = @stranded.size
@@ -113,15 +61,7 @@ pub fn State.follow(edit self, fork: Fork) -> Reconciled {
   @advance(fork.theirs)
   @role = :replica
   closed = @close(fork.theirs)
-  prove every entry in fork.ours, name: Text, allergen: Text {
-    if adds_warning(entry, name, allergen) and not has_change(fork.theirs, entry) {
-      entry.original_entry().event is :changed(original) and any stranded in @stranded {
-        stranded.entry == entry.original_entry()
-          and adds_warning(stranded.entry, original.name, allergen)
-      }
-    }
-  }
-
+  proof set_aside_warnings_show(self, fork)
   Reconciled { set_aside, closed }
 }
 
@@ -212,5 +152,87 @@ fn State.advance(edit self, entries: [Entry]) {
     }
 
     @apply(entry)
+  }
+}
+
+// The rest of this file has the terms and the lemma that `follow`'s claims use.
+
+// Whether both logs are true, and this copy is only behind, or meets a later term of the same menu
+// that isn't a rival which has yet to be chosen.
+spec fn State.ought_to_follow(self, fork: Fork, at_fork: Menu, their_menu: Menu) -> Bool {
+  lead(fork.shared, fork.ours, @position)
+    and lead(fork.shared, fork.theirs, fork.their_position())
+    and gives_menu(at_fork, fork.ours, @menu)
+    and gives_menu(at_fork, fork.theirs, their_menu)
+    and (fork.ours.size == 0
+      or fork.shared != history.beginning
+        and fork.their_position().term > @position.term
+        and not needs_choice(fork.theirs, fork.ours))
+}
+
+// Whether this is the situation that the objection is for.
+spec fn is_due(objection: Objection, fork: Fork, our_term: Size) -> Bool {
+  has_own = fork.ours.size > 0
+  has_diverged = has_own and fork.shared != history.beginning
+  their_term = fork.their_position().term
+  is_undecided = their_term < our_term and needs_choice(fork.ours, fork.theirs)
+    or their_term > our_term and needs_choice(fork.theirs, fork.ours)
+  match objection {
+    :unrelated => has_own and fork.shared == history.beginning
+    :superseded => has_diverged and their_term < our_term and not is_undecided
+    :behind => has_diverged and their_term == our_term and fork.theirs.size == 0
+    :tied => has_diverged and their_term == our_term and fork.theirs.size > 0
+    :undecided => has_diverged and is_undecided
+  }
+}
+
+// Whether each change that was undone is set aside, or has arrived again.
+spec fn State.keeps_undone_changes(self, fork: Fork) -> Bool {
+  every entry in fork.ours {
+    if entry.event is :changed(_) { @has_set_aside(entry) or has_change(fork.theirs, entry) }
+  }
+}
+
+// If a warning has gone, either the new history took it off, or it's there for the manager to read,
+// or the change that added it was closed.
+spec fn State.explains_lost_warnings(self, earlier: State, fork: Fork) -> Bool {
+  every name: Text, allergen: Text {
+    if earlier.has_exact_warning(name, allergen) and not @has_exact_warning(name, allergen) {
+      (any entry in fork.theirs { drops_warning(entry, name, allergen) })
+        or any entry in fork.ours {
+          adds_warning(entry, name, allergen)
+            and (@has_set_aside(entry) or has_change(fork.theirs, entry))
+        }
+    }
+  }
+}
+
+// Someone who reads only this copy's menu isn't left unwarned by a change that's set aside. The
+// original of a recovery may spell the dish another way.
+spec fn State.shows_undone_warnings(self, fork: Fork, missing: [MissingWarning]) -> Bool {
+  every entry in fork.ours, name: Text, allergen: Text {
+    if adds_warning(entry, name, allergen) and not has_change(fork.theirs, entry) {
+      entry.original_entry().event is :changed(original)
+        and names.key(original.name) == names.key(name)
+        and (@has_matching_warning(original.name, allergen) or any warning in missing {
+          warning.dish == original.name and warning.allergen == allergen
+        })
+    }
+  }
+}
+
+// A recovery's original has all of its warnings, so setting that aside is enough to show them.
+proof fn set_aside_warnings_show(state: State, fork: Fork) {
+  require state.keeps_undone_changes(fork)
+
+  claim state.shows_undone_warnings(fork, state.missing_warnings())
+
+  prove every entry in fork.ours, name: Text, allergen: Text {
+    if adds_warning(entry, name, allergen) and not has_change(fork.theirs, entry) {
+      entry.original_entry().event is :changed(original) and any stranded in state.stranded {
+        stranded.entry == entry.original_entry()
+          and adds_warning(stranded.entry, original.name, allergen)
+      }
+    }
   }
 }
