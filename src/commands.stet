@@ -233,7 +233,10 @@ fn check_history(folder: Path, snapshot: store.Snapshot) {
   var replayed = State.new()
   for entry in snapshot.entries() { replayed.apply(entry) }
   if replayed.menu != snapshot.state().menu {
-    fail store.Damaged { folder: "{folder}", detail: "its menu isn't the one that its log gives" }
+    fail store.Damaged {
+      folder_name: "{folder}",
+      detail: "its menu isn't the one that its log gives",
+    }
   }
 }
 

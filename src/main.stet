@@ -131,7 +131,7 @@ pub fn main() -> u8 {
   output = run(command) catch e {
     return match e {
       commands.Refused(refusal) => report_error(refused, refusal.reason)
-      store.NoCopy(missing) => report_error(refused, "{missing.folder} has no menu")
+      store.NoCopy(missing) => report_error(refused, "{missing.folder_name} has no menu")
       store.Damaged(damage) => report_error(storage_failed, damage.message())
       store.Replaced(replaced) => report_error(storage_failed, replaced.message())
       state.Misfit(misfit) => report_error(storage_failed, misfit.message())

@@ -6,6 +6,9 @@
 // moment at which anything changes, so the menu and its position can't disagree. Bytes past the
 // checkpoint's entry belong to a commit that never finished, and the next commit cuts them off.
 // Bytes before that point are never touched again, so a reader needs no lock.
+//
+// A commit writes only through an `open_folder`, since a `path` may come to lead to another copy.
+// A `folder_name` is only for messages.
 import file_details
 import io
 import json { Json }
@@ -22,14 +25,14 @@ data Checkpoint { state: State, last: Link? }
 Line is Json { is_saved = true }
 Checkpoint is Json { is_saved = true }
 
-pub data NoCopy { folder: Text }
-pub data Damaged { folder: Text, detail: Text }
-pub data Replaced { folder: Text }
+pub data NoCopy { folder_name: Text }
+pub data Damaged { folder_name: Text, detail: Text }
+pub data Replaced { folder_name: Text }
 
-pub fn Damaged.message(self) -> Text { "{@folder} is damaged: {@detail}" }
+pub fn Damaged.message(self) -> Text { "{@folder_name} is damaged: {@detail}" }
 
 pub fn Replaced.message(self) -> Text {
-  "{@folder} was moved or replaced while the command ran, so nothing was changed"
+  "{@folder_name} was moved or replaced while the command ran, so nothing was changed"
 }
 
 fn Checkpoint.log_size(self) -> Size {
@@ -37,10 +40,10 @@ fn Checkpoint.log_size(self) -> Size {
 }
 
 // Reads a log backward from its checkpoint.
-pub type Cursor { folder: Text, log: io.File?, link: Link?, pub readonly position: Position }
+pub type Cursor { folder_name: Text, log: io.File?, link: Link?, pub readonly position: Position }
 
 fn Cursor.damaged(self) -> Damaged {
-  Damaged { folder: @folder, detail: "entry {@position.number} of its log can't be read" }
+  Damaged { folder_name: @folder_name, detail: "entry {@position.number} of its log can't be read" }
 }
 
 // Returns the entry at the cursor and moves to the one before it, or none at the beginning.
@@ -66,132 +69,130 @@ pub fn Cursor.step_back(edit self) -> Entry? {
 
 // A copy as it was at one moment, whatever is committed to it later. `bytes` is the
 // checkpoint as it was on disk, if there was one.
-pub type Snapshot { folder: Path, checkpoint: Checkpoint, bytes: List<u8>? = none }
+pub type Snapshot { path: Path, checkpoint: Checkpoint, bytes: List<u8>? = none }
 
 pub fn Snapshot.state(self) -> read State { @checkpoint.state }
 
 pub fn Snapshot.cursor(self) -> Cursor {
   claim if succeeds { result.position == @state().position }
 
-  log: io.File? = io.open("{@folder}/log") catch io.Error { reason: :missing, .. } { none }
-  Cursor { folder: "{@folder}", log, link: @checkpoint.last, position: @state().position }
+  log: io.File? = io.open("{@path}/log") catch io.Error { reason: :missing, .. } { none }
+  Cursor { folder_name: "{@path}", log, link: @checkpoint.last, position: @state().position }
+}
+
+// Walks the log back until `step` gives none, and returns the entries that it gave, oldest first.
+fn Snapshot.walk_back<E>(self, step: fn(edit Cursor) -> Entry? fails E) -> List<Entry> {
+  var cursor = @cursor(), entries = List<Entry>()
+  while step(edit cursor) is some(entry) { entries.push(entry) }
+  entries.reverse()
+  entries
 }
 
 // Returns the copy's history, oldest first.
-pub fn Snapshot.entries(self) -> List<Entry> {
-  var cursor = @cursor(), entries = List<Entry>()
-  while cursor.step_back() is some(entry) { entries.push(entry) }
-  entries.reverse()
-  entries
-}
+pub fn Snapshot.entries(self) -> List<Entry> { @walk_back((edit cursor) => cursor.step_back()) }
 
 // Like `entries`, but it leaves out those of earlier terms, and the earlier ones of this term.
 pub fn Snapshot.entries_from(self, first: Position) -> List<Entry> {
-  var cursor = @cursor(), entries = List<Entry>()
-  while cursor.position.order() >= first.order() and cursor.step_back() is some(entry) {
-    entries.push(entry)
-  }
-
-  entries.reverse()
-  entries
+  @walk_back((edit cursor) => {
+    if cursor.position.order() >= first.order() { cursor.step_back() } else { none }
+  })
 }
 
 // Like `entries`, but if the history is damaged, it has only those after the last damaged one.
 pub fn Snapshot.entries_since_damage(self) -> List<Entry> {
-  var cursor = @cursor(), entries = List<Entry>()
-  while (cursor.step_back() catch Damaged(_) { none }) is some(entry) { entries.push(entry) }
-  entries.reverse()
-  entries
+  @walk_back((edit cursor) => cursor.step_back() catch Damaged(_) { none })
 }
 
-fn damaged(folder: Path, detail: Str) -> Damaged { Damaged { folder: "{folder}", detail } }
+fn damaged(path: Path, detail: Str) -> Damaged { Damaged { folder_name: "{path}", detail } }
 
 // Reads a copy, which is empty if the folder doesn't have one yet.
-fn load(folder: Path) -> Snapshot {
+fn load(path: Path) -> Snapshot {
   // A checkpoint is always saved before the log is made, so look at the log first.
-  has_log = io.exists("{folder}/log")
-  bytes = io.read("{folder}/checkpoint") catch io.Error { reason: :missing, .. } {
-    if has_log { fail damaged(folder, "it has a log but no checkpoint") }
-    return Snapshot { folder, checkpoint: Checkpoint { state: State.new(), last: none } }
+  has_log = io.exists("{path}/log")
+  bytes = io.read("{path}/checkpoint") catch io.Error { reason: :missing, .. } {
+    if has_log { fail damaged(path, "it has a log but no checkpoint") }
+    return Snapshot { path, checkpoint: Checkpoint { state: State.new(), last: none } }
   }
 
-  contents = seal.unsealed(bytes) else fail damaged(folder, "its checkpoint fails its checksum")
+  contents = seal.unsealed(bytes) else fail damaged(path, "its checkpoint fails its checksum")
   checkpoint = json.decode_saved<Checkpoint>(contents) catch e {
-    fail damaged(folder, "its checkpoint can't be read: {e}")
+    fail damaged(path, "its checkpoint can't be read: {e}")
   }
 
   // The log has to reach the position that the checkpoint records.
-  snapshot = Snapshot { folder, checkpoint, bytes }
+  snapshot = Snapshot { path, checkpoint, bytes }
   var cursor = snapshot.cursor()
   _ = cursor.step_back()
   snapshot
 }
 
-pub fn open(folder: Path) -> Snapshot {
-  snapshot = load(folder)
-  if snapshot.state().is_empty() { fail NoCopy { folder: "{folder}" } }
+pub fn open(path: Path) -> Snapshot {
+  snapshot = load(path)
+  if snapshot.state().is_empty() { fail NoCopy { folder_name: "{path}" } }
   snapshot
 }
 
 // Like `open`, for a copy whose entries will be passed on. Its last writer may not have made the
 // checkpoint durable, and a power cut mustn't leave it with less than it has shipped.
-pub fn open_to_ship(folder: Path) -> Snapshot {
-  snapshot = open(folder)
-  io.sync(folder)
+pub fn open_to_ship(path: Path) -> Snapshot {
+  snapshot = open(path)
+  io.sync(path)
   snapshot
 }
 
 // The right to commit to a copy once. Other writers wait until it's used or dropped. It holds the
 // locked folder open, so its writes go there even if the path comes to lead somewhere else.
-pub type Writer { pub readonly snapshot: Snapshot, folder: io.Folder, lock: io.Lock }
+pub type Writer { pub readonly snapshot: Snapshot, open_folder: io.Folder, lock: io.Lock }
 
 fn lock_and_load(path: Path) -> Writer {
-  folder = io.Folder.open_to_edit(path) catch io.Error { reason: :missing, .. } {
-    fail NoCopy { folder: "{path}" }
+  open_folder = io.Folder.open_to_edit(path) catch io.Error { reason: :missing, .. } {
+    fail NoCopy { folder_name: "{path}" }
   }
 
-  lock = folder.lock()
+  lock = open_folder.lock()
 
   // The last writer may have been killed before its checkpoint was durable. Nothing may be built on
   // that, or reported as already done, until it is.
-  folder.sync()
-  Writer { snapshot: load(path), folder, lock }
+  open_folder.sync()
+  Writer { snapshot: load(path), open_folder, lock }
 }
 
-pub fn open_to_write(folder: Path) -> Writer {
-  writer = lock_and_load(folder)
-  if writer.snapshot.state().is_empty() { fail NoCopy { folder: "{folder}" } }
+pub fn open_to_write(path: Path) -> Writer {
+  writer = lock_and_load(path)
+  if writer.snapshot.state().is_empty() { fail NoCopy { folder_name: "{path}" } }
   writer
 }
 
 // Like `open_to_write`, but the copy is empty if there's none yet.
-pub fn open_or_create(folder: Path) -> Writer {
-  io.make_folders(folder)
-  lock_and_load(folder)
+pub fn open_or_create(path: Path) -> Writer {
+  io.make_folders(path)
+  lock_and_load(path)
 }
 
 // An open folder follows no link, so this says where in the folder a linked file really is.
 fn Writer.real_name(self, file: Str) -> Text {
-  if @folder.stat(file)?.kind is not some(:link) { return file }
-  file_details.resolve_inside_text(@snapshot.folder, file, :follow)
+  if @open_folder.stat(file)?.kind is not some(:link) { return file }
+  file_details.resolve_inside_text(@snapshot.path, file, :follow)
 }
 
 // Someone who moves folders or files by hand takes no lock. So this fails unless the open folder is
 // still at its path, and has the checkpoint that was read.
 fn Writer.confirm_copy(self) {
-  is_in_place = io.stat(@snapshot.folder) is some(named)
-    and @folder.stat() is some(opened)
+  is_in_place = io.stat(@snapshot.path) is some(named)
+    and @open_folder.stat() is some(opened)
     and named.is_same_file(opened)
   name = @real_name("checkpoint")
-  found: List<u8>? = @folder.read(name) catch io.Error { reason: :missing, .. } { none }
-  if not is_in_place or found != @snapshot.bytes { fail Replaced { folder: "{@snapshot.folder}" } }
+  found: List<u8>? = @open_folder.read(name) catch io.Error { reason: :missing, .. } { none }
+  if not is_in_place or found != @snapshot.bytes {
+    fail Replaced { folder_name: "{@snapshot.path}" }
+  }
 }
 
 fn Writer.save_checkpoint(edit self, checkpoint: Checkpoint) {
   bytes = seal.sealed(json.encode(checkpoint)).into_bytes()
   name = @real_name("checkpoint")
   @confirm_copy()
-  @folder.save(name, bytes)
+  @open_folder.save(name, bytes)
   @snapshot.bytes = bytes
 }
 
@@ -263,7 +264,7 @@ pub fn Writer.commit(take self, take state: State, entries: [Entry], undone: [En
   // The appender notices if the log is replaced from here on.
   log_name = @real_name("log")
   @confirm_copy()
-  var log = @folder.open_appender(log_name)
+  var log = @open_folder.open_appender(log_name)
 
   var lines = "", last = @snapshot.link_to(entries[0].follows)
   for entry in entries {
