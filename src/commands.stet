@@ -88,6 +88,7 @@ pub fn ship(from: Path, to: Path) -> Text {
     fail Refused { reason }
   }
 
+  prove parting.theirs.size > 0
   text = report.shipped("{to}", parting, reconciled, state.position)
   writer.commit(state, parting.theirs, undone: parting.ours)
   text

@@ -10,6 +10,9 @@ pub fn find(our_copy: Snapshot, their_copy: Snapshot) -> Fork {
     lead(result.shared, result.theirs, their_copy.state().position)
   }
 
+  // Going back never reaches a later term.
+  claim if succeeds { result.shared.term <= our_copy.state().position.term }
+
   // No entry is in both, so it isn't too early.
   claim if succeeds {
     every our in result.ours, their in result.theirs { our.position != their.position }

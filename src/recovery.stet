@@ -46,6 +46,7 @@ pub fn recover_all(
   }
 
   in_order = changes.sorted_by(stranded => stranded.order())
+  prove every stranded in in_order { changes.has(stranded) }
   known = Set.of(history.map(entry => entry.origin()))
   var run = Run { history, approved, stamps, latest: LatestChanges.of(in_order), known }
   var outcomes = List<(Size, Outcome)>()
