@@ -1,28 +1,16 @@
 // Kills, power cuts, failing disks, and commands that run at the same time.
 import tasks
 import server/scenarios { check_all_or_nothing, check_concurrent, power_loss, run_command }
-import ./main
-import ./scene { ok, run_all, untimed }
+import ./scene { ok, run_all, untimed, with_primary }
 
 with scenarios
 
 // b has taken over from a, which has a warning that only the terminal c received. c has already
 // set it aside.
-fn with_failover(story: fn()) {
-  scenarios.run(main.main, autostart: false, () => {
-    for command in [
-      "init a",
-      "add a Satay 8.50 soy",
-      "ship a b",
-      "warn a Satay peanut",
-      "ship a c",
-      "promote b",
-      "ship b c",
-      "add b Soup 4 celery",
-    ] {
-      _ = ok(command)
-    }
-
+fn with_one_set_aside(story: fn()) {
+  with_primary(() => {
+    run_all(["ship a b", "warn a Satay peanut", "ship a c"])
+    run_all(["promote b", "ship b c", "add b Soup 4 celery"])
     story()
   })
 }
@@ -30,21 +18,10 @@ fn with_failover(story: fn()) {
 // Later still, a has taken over from c. Besides the change that it set aside before, c has four
 // that a lacks, from two terms, with its own promotion among them.
 fn with_second_failover(story: fn()) {
-  with_failover(() => {
-    for command in [
-      "ship b a",
-      "warn b Soup milk egg",
-      "unwarn b Satay soy",
-      "ship b c",
-      "promote c",
-      "add c Curry 9 peanut",
-      "remove c Soup",
-      "promote a --over c",
-      "warn a Soup egg",
-    ] {
-      _ = ok(command)
-    }
-
+  with_one_set_aside(() => {
+    run_all(["ship b a", "warn b Soup milk egg", "unwarn b Satay soy", "ship b c"])
+    run_all(["promote c", "add c Curry 9 peanut", "remove c Soup"])
+    run_all(["promote a --over c", "warn a Soup egg"])
     story()
   })
 }
@@ -57,7 +34,9 @@ fn check_in_scene(command: Str, folder: Str) {
   check_all_or_nothing(command, reads: reads, ignored_files: files)
 }
 
-fn check_write(command: Str, folder: Str) { with_failover(() => check_in_scene(command, folder)) }
+fn check_write(command: Str, folder: Str) {
+  with_one_set_aside(() => check_in_scene(command, folder))
+}
 
 test "whatever fails, init is all or nothing" {
   set_time_limit(120s)
@@ -91,8 +70,8 @@ test "whatever fails, a promotion is all or nothing" {
 
 test "whatever fails, choosing between rivals is all or nothing" {
   set_time_limit(120s)
-  with_failover(() => {
-    for command in ["promote a", "promote c"] { _ = ok(command) }
+  with_one_set_aside(() => {
+    run_all(["promote a", "promote c"])
     check_in_scene("promote c --over a", "c")
   })
 }
@@ -149,7 +128,7 @@ test "a return that's interrupted twice still sets each change aside once, in or
 
 test "a primary never loses a change that it has shipped" {
   set_time_limit(120s)
-  with_failover(() => {
+  with_one_set_aside(() => {
     _ = simulate(() => run_command("warn b Satay egg"))
     _ = ok("ship b c")
     power_loss()
@@ -175,7 +154,7 @@ test "two commands at once act as if one ran after the other" {
   pair = each(Pair.all)
   (first, second) = each((pair.first, pair.second), (pair.second, pair.first))
   reads: List<Text> = ["menu a", "menu b", "menu c", "menu new"]
-  with_failover(() => check_concurrent(first, second, reads: reads))
+  with_one_set_aside(() => check_concurrent(first, second, reads: reads))
 }
 
 test "a command that meets a second return acts as if it ran before or after it" {
@@ -199,8 +178,8 @@ test "a command that meets a choice between rivals acts as if it ran before or a
   choice = "promote c --over a"
   other = each(choice, "ship c a", "ship a c", "warn a Satay egg")
   (first, second) = each((choice, other), (other, choice))
-  with_failover(() => {
-    for command in ["promote a", "promote c"] { _ = ok(command) }
+  with_one_set_aside(() => {
+    run_all(["promote a", "promote c"])
     check_concurrent(first, second, reads: ["menu a", "menu c"])
   })
 }
@@ -209,8 +188,8 @@ test "a command that meets a choice between rivals acts as if it ran before or a
 test "after two opposite choices at once, the manager can still choose either copy" {
   set_time_limit(120s)
   (winner, loser) = each(("a", "c"), ("c", "a"))
-  with_failover(() => {
-    for command in ["promote a", "promote c"] { _ = ok(command) }
+  with_one_set_aside(() => {
+    run_all(["promote a", "promote c"])
     choices = ["promote a --over c", "promote c --over a"]
     _ = simulate(only: [], () => tasks.map(choices, choice => ok(choice)))
 
@@ -222,7 +201,7 @@ test "after two opposite choices at once, the manager can still choose either co
 
 test "managers and shippers who all work at once lose no warning" {
   set_time_limit(120s)
-  with_failover(() => {
+  with_one_set_aside(() => {
     _ = simulate(only: [], () => tasks.map(["egg", "fish", "milk"], allergen => {
       _ = ok("warn b Soup {allergen}")
       _ = ok("ship b a")
@@ -235,7 +214,7 @@ test "managers and shippers who all work at once lose no warning" {
 }
 
 // Then c follows a, and so has five stranded changes. b has followed too, and has two of those.
-fn with_stranded(story: fn()) {
+fn with_five_set_aside(story: fn()) {
   with_second_failover(() => {
     run_all(["ship a c", "ship a b"])
     story()
@@ -244,12 +223,12 @@ fn with_stranded(story: fn()) {
 
 test "whatever fails, recovering several changes is all or nothing" {
   set_time_limit(120s)
-  with_stranded(() => check_in_scene("recover c a --approve 3", "a"))
+  with_five_set_aside(() => check_in_scene("recover c a --approve 3", "a"))
 }
 
 test "whatever fails, recovering a primary's own changes is all or nothing" {
   set_time_limit(120s)
-  with_stranded(() => {
+  with_five_set_aside(() => {
     _ = ok("promote c")
     check_in_scene("recover c c --approve 3", "c")
   })
@@ -257,7 +236,7 @@ test "whatever fails, recovering a primary's own changes is all or nothing" {
 
 test "whatever fails, a shipment that sets a change aside and closes it is all or nothing" {
   set_time_limit(120s)
-  with_failover(() => {
+  with_one_set_aside(() => {
     _ = ok("recover c b")
     check_in_scene("ship b a", "a")
   })
@@ -275,7 +254,7 @@ fn expect_each_recovered_once() {
 
 test "recoveries that are interrupted and repeated, from two copies, make each change once" {
   set_time_limit(120s)
-  with_stranded(() => {
+  with_five_set_aside(() => {
     simulate(() => {
       for from in ["b", "c"] { _ = run_command("recover {from} a") }
     })
@@ -288,7 +267,7 @@ test "recoveries that are interrupted and repeated, from two copies, make each c
 
 test "managers who recover from two copies at once, while shipping, make each change once" {
   set_time_limit(120s)
-  with_stranded(() => {
+  with_five_set_aside(() => {
     _ = simulate(only: [], () => tasks.map(["b", "c", "c"], from => {
       run_all(["recover {from} a", "ship a {from}"])
     }))
@@ -303,5 +282,5 @@ test "a command that meets a recover acts as if it ran before or after it" {
   recover = "recover c a"
   other = each("recover b a", "remove a Satay", "ship a c", "dismiss c 1 --anyway")
   (first, second) = each((recover, other), (other, recover))
-  with_stranded(() => check_concurrent(first, second, reads: ["menu a", "menu c"]))
+  with_five_set_aside(() => check_concurrent(first, second, reads: ["menu a", "menu c"]))
 }

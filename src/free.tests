@@ -1,15 +1,14 @@
 // Listing the dishes that are free of an allergen, from the command line.
 import server/scenarios { read_file, run_command, write_file }
 import ./history { Fork, Stamp }
-import ./main
 import ./menu { Change }
-import ./scene { expect_refusal, files_of, ok, run_all }
+import ./scene { expect_refusal, files_of, ok, run_all, with_machine }
 
 with scenarios
 
 // till is a replica of office.
 fn with_till(story: fn()) {
-  scenarios.run(main.main, autostart: false, () => {
+  with_machine(() => {
     run_all([
       "init office",
       "add office Soup 12.50 celery",
@@ -74,7 +73,7 @@ test "an allergen that no dish has a warning for is pointed out" {
 }
 
 test "a warning that was taken off doesn't count, and there may be no dish left" {
-  scenarios.run(main.main, autostart: false, () => {
+  with_machine(() => {
     _ = ok("init cafe")
     expect ok("free cafe egg") == """
       primary at position 1, term 1
@@ -97,7 +96,7 @@ test "a warning that was taken off doesn't count, and there may be no dish left"
 }
 
 // office has set these edits aside, to follow till.
-fn with_stranded(edits: [Str], story: fn()) {
+fn with_till_promoted_after(edits: [Str], story: fn()) {
   with_till(() => {
     run_all(edits)
     run_all(["promote till", "ship till office"])
@@ -106,7 +105,7 @@ fn with_stranded(edits: [Str], story: fn()) {
 }
 
 test "a dish that may contain the allergen is left out, until the manager dismisses that" {
-  with_stranded(["warn office Rice sesame"], () => {
+  with_till_promoted_after(["warn office Rice sesame"], () => {
     expect ok("free office SESAME peanut egg") == """
       replica at position 7, term 2
       Soup  12.50  contains celery
@@ -128,7 +127,7 @@ test "a dish that may contain the allergen is left out, until the manager dismis
 }
 
 test "a listed dish keeps its may contain lines, and other stranded changes aren't mentioned" {
-  with_stranded(
+  with_till_promoted_after(
     ["warn office Rice sesame", "warn office Satay fish", "price office Soup 9"],
     () => {
       expect ok("free office peanut eg egg") == """
@@ -145,7 +144,7 @@ test "a listed dish keeps its may contain lines, and other stranded changes aren
 }
 
 test "a stranded dish's warning is shown, and rules out a dish that's added under a matching name" {
-  with_stranded(["add office 'Nut roast' 9 almond"], () => {
+  with_till_promoted_after(["add office 'Nut roast' 9 almond"], () => {
     if each(false, true) { run_all(["add till 'NUT  ROAST' 9", "ship till office"]) }
     expect ok("free office almond peanut egg celery").lines()[1..] == [
       "Rice  3.00  no warnings",
@@ -156,7 +155,7 @@ test "a stranded dish's warning is shown, and rules out a dish that's added unde
 }
 
 test "a listed dish's warning is pointed out if it's like a named allergen" {
-  scenarios.run(main.main, autostart: false, () => {
+  with_machine(() => {
     run_all(["init office", "add office Satay 8.50 peanut", "add office Brownie 3 peanuts egg"])
     run_all(["add office Pesto 7 'tree nuts' milk", "add office Koulouri 2 ΣΟΥΣΑΜΙ"])
     run_all(["add office Tempura 9 ｴﾋﾞ", "add office Rice 2", "ship office till"])

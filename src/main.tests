@@ -1,18 +1,11 @@
 // These tests run the real main on a simulated machine.
 import server/scenarios { CommandResult, read_file, read_file_bytes, run_command, write_file }
 import ./seal
-import ./scene { copy_folder, expect_refusal, files_of, ok, run_all, untimed }
+import ./scene {
+  copy_folder, expect_refusal, files_of, ok, run_all, untimed, with_failover, with_primary,
+}
 
 with scenarios
-
-// Starts with a primary in the folder a, at position 2.
-fn with_primary(story: fn()) {
-  scenarios.run(main, autostart: false, () => {
-    _ = ok("init a")
-    _ = ok("add a Satay 8.50 soy")
-    story()
-  })
-}
 
 test "a manager edits dishes and reads the menu" {
   with_primary(() => {
@@ -171,24 +164,6 @@ test "a replaced primary can't overwrite a later term, however long its log is" 
   })
 }
 
-// Leaves a with a peanut warning that nobody received, and b as the new primary. Both have entries
-// numbered 3 and 4.
-fn with_failover(story: fn()) {
-  with_primary(() => {
-    for command in [
-      "ship a b",
-      "warn a Satay peanut",
-      "price a Satay 9",
-      "promote b",
-      "add b Soup 4",
-    ] {
-      _ = ok(command)
-    }
-
-    story()
-  })
-}
-
 test "a returning primary undoes its stranded changes, sets them aside and follows" {
   with_failover(() => {
     expect ok("stranded a") == "no stranded changes\n"
@@ -229,9 +204,7 @@ test "the menu shows a set-aside warning until it's entered again" {
 
 test "a stranded dish's warning is shown if the new primary added the dish without it" {
   with_primary(() => {
-    for command in ["ship a b", "add a Curry 9 peanut", "promote b", "add b curry 9", "ship b a"] {
-      _ = ok(command)
-    }
+    run_all(["ship a b", "add a Curry 9 peanut", "promote b", "add b curry 9", "ship b a"])
 
     expect ok("menu a").contains("! Curry may contain peanut")
     _ = ok("warn b curry peanut")
@@ -302,9 +275,7 @@ const rivals = "b and c have different histories in the same term. Choose one wi
 
 test "the manager chooses between two replicas that were promoted to the same term" {
   with_primary(() => {
-    for command in ["ship a b", "ship a c", "promote b", "promote c", "warn c Satay peanut"] {
-      _ = ok(command)
-    }
+    run_all(["ship a b", "ship a c", "promote b", "promote c", "warn c Satay peanut"])
 
     expect_refusal("ship b c", rivals)
     expect ok("promote b --over c") == "position 4, term 3: became the primary\n"
@@ -316,7 +287,7 @@ test "the manager chooses between two replicas that were promoted to the same te
 test "a primary restored from a backup is told apart, with the same numbers in the same term" {
   with_primary(() => {
     copy_folder("a", "b")
-    for command in ["warn a Satay peanut", "ship a c", "price b Satay 9"] { _ = ok(command) }
+    run_all(["warn a Satay peanut", "ship a c", "price b Satay 9"])
     expect_refusal("ship b c", rivals)
 
     _ = ok("promote b --over c")

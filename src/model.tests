@@ -2,8 +2,7 @@
 // memory, replays them from the start, never undoes anything, and calls none of the program's code.
 import random
 import server/scenarios { run_command }
-import ./main
-import ./scene { ok, untimed }
+import ./scene { ok, run_all, untimed, with_machine }
 
 with scenarios
 
@@ -471,8 +470,8 @@ fn Site.recoveries(self) -> List<Record> { @history.filter(record => record.reco
 
 fn compare(steps: [Step]) -> Tally {
   var sites: List<Site> = [Site { is_primary: true }, Site {}, Site {}], recoveries_undone = 0
-  scenarios.run(main.main, autostart: false, () => {
-    for command in ["init a", "ship a b", "ship a c"] { _ = ok(command) }
+  with_machine(() => {
+    run_all(["init a", "ship a b", "ship a c"])
     for index, step in steps {
       recoveries = sites.map(site => site.recoveries())
       folder = take_step(edit sites, step, index + 1)

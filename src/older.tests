@@ -1,7 +1,6 @@
 // Runs commands on copies that an older build wrote. It recorded no choices, and allowed commas.
 import server/scenarios { read_file, run_command, write_file }
-import ./main
-import ./scene { ok, run_all }
+import ./scene { ok, run_all, with_machine }
 
 with scenarios
 
@@ -10,9 +9,9 @@ const failover_files = embed "older_failover/"
 const returned_files = embed "older_return/"
 const stranded_files = embed "older_stranded/"
 
-fn with_older_copies(story: fn()) {
-  scenarios.run(main.main, autostart: false, () => {
-    for (path, contents) in older_files { write_file(path, contents) }
+fn with_files(saved: [(Str, [u8])], story: fn()) {
+  with_machine(() => {
+    for (path, contents) in saved { write_file(path, contents) }
     story()
   })
 }
@@ -32,7 +31,7 @@ fn expect_failure(command: Str, exit_code: Int, word: Str) {
 
 // bar is a primary in term 3, and patio is one in term 2.
 test "older rivals wait for the manager's choice" {
-  with_older_copies(() => {
+  with_files(older_files, () => {
     expect_failure("ship bar patio", 1, "--over")
     expect_failure("ship patio bar", 1, "--over")
     expect ok("promote bar --over patio") == "position 6, term 4: became the primary\n"
@@ -48,7 +47,7 @@ test "older rivals wait for the manager's choice" {
 
 // These two were made by `promote b` and `promote c --over b`.
 test "a choice that an older build made has to be made again" {
-  with_older_copies(() => {
+  with_files(older_files, () => {
     expect_failure("ship c b", 1, "`promote WINNER --over LOSER`")
     expect_failure("ship b c", 1, "`promote WINNER --over LOSER`")
     expect ok("promote c --over b") == "position 3, term 4: became the primary\n"
@@ -59,7 +58,7 @@ test "a choice that an older build made has to be made again" {
 
 // till's Tart has the one warning "egg, milk", and entry 2 of its log has Satax for Satay.
 test "an older copy that's damaged is promoted anyway, and its comma is taken off" {
-  with_older_copies(() => {
+  with_files(older_files, () => {
     expect_failure("promote till", 3, "--anyway")
     expect ok("promote till --anyway") == "position 4, term 2: became the primary\n"
     expect_failure("add till Cake 3 egg, milk", 2, "comma")
@@ -69,7 +68,7 @@ test "an older copy that's damaged is promoted anyway, and its comma is taken of
 }
 
 test "a saved warning with a comma still shows and ships, and its dish takes other warnings" {
-  with_older_copies(() => {
+  with_files(older_files, () => {
     log = read_file("till/log") else panic("a copy has a log")
     write_file("till/log", log.replace("Satax", "Satay"))
     run_all(["promote till", "warn till Tart egg", "ship till new"])
@@ -78,7 +77,7 @@ test "a saved warning with a comma still shows and ships, and its dish takes oth
 }
 
 test "free takes a saved warning with a comma for each of the allergens that the menu shows" {
-  with_older_copies(() => {
+  with_files(older_files, () => {
     allergen = each("egg", "milk")
     expect ok("free till {allergen}").lines()
       == ["replica at position 3, term 1", "Satay  8.50  contains soy", "1 dish free of {allergen}"]
@@ -88,8 +87,7 @@ test "free takes a saved warning with a comma for each of the allergens that the
 // office has set seven changes aside to follow till. bar received the first two, and hasn't heard
 // of till. patio took over from till later, and till hasn't heard of that.
 test "an older copy's stranded changes are recovered, closed, and set aside again" {
-  scenarios.run(main.main, autostart: false, () => {
-    for (path, contents) in failover_files { write_file(path, contents) }
+  with_files(failover_files, () => {
     expect_failure("recover bar till", 1, "ship")
     expect ok("recover office till") == """
       #1 position 9, term 2: Satay: warning added: peanut (recovered)
@@ -154,8 +152,7 @@ test "an older copy's stranded changes are recovered, closed, and set aside agai
 
 // a's warning was set aside, came back with c's history, and was left on a's list as #1.
 test "a change that an older build brought back is skipped, and is one change if it's listed twice" {
-  scenarios.run(main.main, autostart: false, () => {
-    for (path, contents) in returned_files { write_file(path, contents) }
+  with_files(returned_files, () => {
     expect ok("recover a c") == "#1 already recovered\n0 recovered, 0 held\n"
 
     run_all(["promote b --over c", "ship b a"])
@@ -170,8 +167,7 @@ test "a change that an older build brought back is skipped, and is one change if
 
 // office has set three changes aside to follow till.
 test "an older copy is read, takes over again, and recovers its own stranded changes" {
-  scenarios.run(main.main, autostart: false, () => {
-    for (path, contents) in stranded_files { write_file(path, contents) }
+  with_files(stranded_files, () => {
     expect ok("stranded office") == """
       #1 2027-01-06T13:00:24.298Z position 4, term 1: Satay: warning added: peanut
       #2 2027-01-06T13:00:24.303Z position 5, term 1: Tart: removed (was 5.00, contains egg)

@@ -1,15 +1,14 @@
 // Promoting a copy that's damaged.
 import server/scenarios { CommandResult, read_file, read_file_bytes, run_command, write_file }
-import ./main
-import ./scene { files_of, ok, run_all }
+import ./scene { files_of, ok, run_all, with_primary }
 import ./seal
 
 with scenarios
 
 // Starts with the primary a and its replica b, both at position 3.
 fn with_replica(story: fn()) {
-  scenarios.run(main.main, autostart: false, () => {
-    run_all(["init a", "add a Satay 8.50 soy", "add a Tart 3 egg", "ship a b"])
+  with_primary(() => {
+    run_all(["add a Tart 3 egg", "ship a b"])
     story()
   })
 }
@@ -105,7 +104,7 @@ test "a copy that can't be opened isn't promoted anyway" {
 }
 
 // b is in term 3, and has the terminal d. Its rival c is in term 2. They parted after Tart.
-fn with_rivals(story: fn()) {
+fn with_rivals_that_added_dishes(story: fn()) {
   with_replica(() => {
     run_all(["ship a c", "promote c", "add c Curry 9", "add c Rice 2"])
     run_all(["promote a --over b", "ship a b", "promote b", "add b Soup 4", "add b Cake 3"])
@@ -115,7 +114,7 @@ fn with_rivals(story: fn()) {
 }
 
 test "a damaged copy can be chosen anyway, once, even if the damage hides where the two parted" {
-  with_rivals(() => {
+  with_rivals_that_added_dishes(() => {
     damage_entry("b", each("Satay", "Soup"))
     choice = "promote b --over c --anyway"
     expect ok(choice) == "position 8, term 4: became the primary\n"
@@ -126,7 +125,7 @@ test "a damaged copy can be chosen anyway, once, even if the damage hides where 
 }
 
 test "damage to the loser before the two parted doesn't stop a choice" {
-  with_rivals(() => {
+  with_rivals_that_added_dishes(() => {
     damage_entry("c", "Satay")
     is_winner_damaged = each(false, true)
     if is_winner_damaged { damage_entry("b", "Satay") }
@@ -136,7 +135,7 @@ test "damage to the loser before the two parted doesn't stop a choice" {
 }
 
 test "damage that may hide the loser's promotions is reported" {
-  with_rivals(() => {
+  with_rivals_that_added_dishes(() => {
     damage_entry("c", "Curry")
     before = files_of("b")
     expect_damage(each("promote b --over c", "promote b --over c --anyway"), "c", 5)

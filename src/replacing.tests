@@ -4,8 +4,7 @@ import io
 import sim
 import tasks
 import server/scenarios { CommandResult, run_command }
-import ./main
-import ./scene { copy_folder, files_of, ok, run_all, untimed }
+import ./scene { copy_folder, files_of, ok, run_all, untimed, with_machine }
 
 with scenarios
 
@@ -26,7 +25,7 @@ fn interrupted(
 }
 
 test "a promoted copy that's moved into place during a shipment keeps its warning" {
-  scenarios.run(main.main, autostart: false, () => {
+  with_machine(() => {
     run_all(["init office", "add office Satay 5", "ship office till", "ship office spare"])
     run_all(["price office Satay 6", "promote spare", "warn spare Satay peanut"])
     promoted = files_of("spare")
@@ -60,7 +59,7 @@ fn Write.prepare(self, folder: Str) {
 
 // bar has taken over from office, whose warning till has set aside. spare was promoted after that.
 fn with_copies(story: fn() fails io.Error) {
-  scenarios.run(main.main, autostart: false, () => {
+  with_machine(() => {
     run_all(["init office", "add office Satay 5", "ship office bar", "warn office Satay egg"])
     run_all(["ship office till", "promote bar", "ship bar till", "add bar Soup 4"])
     run_all(["ship bar spare", "promote spare", "warn spare Satay peanut"])

@@ -1,14 +1,13 @@
 // Copies that were promoted without knowing of each other, and the manager's choice between them.
 import random
 import server/scenarios { run_command }
-import ./main
-import ./scene { expect_refusal, files_of, ok, run_all, untimed }
+import ./scene { expect_refusal, files_of, ok, run_all, untimed, with_machine }
 
 with scenarios
 
 // bar was the primary in term 3. patio missed two promotions, so it took over in term 2.
 fn with_rivals(story: fn()) {
-  scenarios.run(main.main, autostart: false, () => {
+  with_machine(() => {
     run_all(["init office", "add office Satay 8.50 soy", "ship office patio", "ship office till"])
     run_all(["promote till", "ship till bar", "promote bar", "price bar Satay 9"])
     run_all(["promote patio", "warn patio Satay peanut"])
@@ -131,7 +130,7 @@ test "in any failovers, only the manager's choice undoes a promotion, and a choi
   set_time_limit(120s)
   var rng = random.new(u64(each(0..8))), choices = List<Choice>()
   folders = ["a", "b", "c", "d", "e"]
-  scenarios.run(main.main, autostart: false, () => {
+  with_machine(() => {
     run_all(["init a", "add a Satay 0", "ship a b", "ship a c", "ship a d", "ship a e"])
     for step in 1..=150 {
       (one, other) = (folders[rng.below(5)], folders[rng.below(5)])

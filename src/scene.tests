@@ -1,6 +1,27 @@
 // Helpers for the tests that run the real main on a simulated machine.
 import time
 import server/scenarios { CommandResult, read_file_bytes, run_command, write_file }
+import ./main
+
+// Starts with an empty disk.
+pub fn with_machine(story: fn()) { scenarios.run(main.main, autostart: false, () => story()) }
+
+// Starts with a primary in the folder a, at position 2.
+pub fn with_primary(story: fn()) {
+  with_machine(() => {
+    run_all(["init a", "add a Satay 8.50 soy"])
+    story()
+  })
+}
+
+// Leaves a with a peanut warning that nobody received, and b as the new primary. Both have entries
+// numbered 3 and 4.
+pub fn with_failover(story: fn()) {
+  with_primary(() => {
+    run_all(["ship a b", "warn a Satay peanut", "price a Satay 9", "promote b", "add b Soup 4"])
+    story()
+  })
+}
 
 // Runs a command that has to succeed, and returns what it printed.
 pub fn ok(arguments: Str) -> Text {

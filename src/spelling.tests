@@ -1,14 +1,13 @@
 // How names that people type are shown and matched, in any alphabet.
 import unicode
 import server/scenarios { run_command }
-import ./main
 import ./names
-import ./scene { expect_refusal, files_of, ok, run_all }
+import ./scene { expect_refusal, files_of, ok, run_all, with_machine }
 
 with scenarios
 
-fn with_primary(story: fn()) {
-  scenarios.run(main.main, autostart: false, () => {
+fn with_empty_menu(story: fn()) {
+  with_machine(() => {
     _ = ok("init a")
     story()
   })
@@ -27,7 +26,7 @@ fn text_of(chars: [Char]) -> Text { chars.map(char => "{char}").join("") }
 
 test "an allergen in any lower-case letters is shown as typed, and its capitals mean the same" {
   letters = chars_where(char => unicode.is_lower(char))
-  with_primary(() => {
+  with_empty_menu(() => {
     for chunk in letters.chunks(100) {
       allergen = text_of(chunk)
       capitals = unicode.upper(allergen)
@@ -67,7 +66,7 @@ test "in any language, a name matches itself in another case, with any accent" {
 }
 
 test "dishes are sorted as if i, ı, I and İ were one letter" {
-  with_primary(() => {
+  with_empty_menu(() => {
     sorted = ["Humus", "ıa", "İb", "Ic", "id", "İe", "ıf", "Jam"]
     for name in sorted.reversed() { _ = ok("add a {name} 1") }
     expect ok("menu a").lines()[1..].map(line => line.cut(' ').0) == sorted
@@ -75,10 +74,8 @@ test "dishes are sorted as if i, ı, I and İ were one letter" {
 }
 
 test "a set-aside warning keeps its letters, and counts as entered again in capitals" {
-  with_primary(() => {
-    for command in ["add a Satay 8", "ship a b", "warn a Satay Eiweiß", "promote b", "ship b a"] {
-      _ = ok(command)
-    }
+  with_empty_menu(() => {
+    run_all(["add a Satay 8", "ship a b", "warn a Satay Eiweiß", "promote b", "ship b a"])
 
     expect ok("menu a").contains("! Satay may contain eiweiß:")
     _ = ok("warn b Satay EIWEISS")
@@ -118,14 +115,12 @@ test "names that read the same are one dish, with one set of warnings" (
 ) {
   (dish, allergen) = (first.name("Chicken", "satay"), first.name("tree", "nuts"))
   (same_dish, same_allergen) = (second.name("Chicken", "satay"), second.name("tree", "nuts"))
-  with_primary(() => {
-    for command in ["ship a b", "add a {dish} 9 {allergen}"] { _ = ok(command) }
+  with_empty_menu(() => {
+    run_all(["ship a b", "add a {dish} 9 {allergen}"])
     expect run_command("add a {same_dish} 9").exit_code == 1
     expect ok("warn a {same_dish} {same_allergen}").ends_with("is already that way\n")
 
-    for command in ["promote b", "add b {same_dish} 9 {same_allergen}", "ship b a"] {
-      _ = ok(command)
-    }
+    run_all(["promote b", "add b {same_dish} 9 {same_allergen}", "ship b a"])
 
     expect not ok("menu a").contains("may contain")
     _ = ok("unwarn b {dish} {allergen}")
@@ -135,7 +130,7 @@ test "names that read the same are one dish, with one set of warnings" (
 
 test "a name with nothing to read is never saved" (picks: Picks) {
   blank = "'{picked(spaces + invisibles, picks)}'"
-  with_primary(() => {
+  with_empty_menu(() => {
     _ = ok("add a Satay 8")
     for command in ["add a {blank} 1", "add a Soup 1 {blank}", "warn a Satay {blank}"] {
       expect run_command(command).exit_code == 2
@@ -144,7 +139,7 @@ test "a name with nothing to read is never saved" (picks: Picks) {
 }
 
 test "names that read differently are different dishes" {
-  with_primary(() => {
+  with_empty_menu(() => {
     for name in ["Pâte", "Pâté", "Pate", "Pat e", "Pat", "Pate 2", "Żur", "Zur", "Píe", "Pie"] {
       expect ok("add a '{name}' 1").contains("{name}: added")
     }
@@ -171,7 +166,7 @@ test "each warning that a reader sees on the menu is one that unwarn takes off" 
 ) {
   typed = "'{marked(marks.before)}egg{marked(marks.between)}milk{marked(marks.after)}'"
   allergens = if is_first { "{typed} soy" } else { "soy {typed}" }
-  with_primary(() => {
+  with_empty_menu(() => {
     if not is_new_dish { _ = ok("add a Cake 3") }
     before = files_of("a")
     command = if is_new_dish { "add a Cake 3" } else { "warn a Cake" }
@@ -190,7 +185,7 @@ test "each warning that a reader sees on the menu is one that unwarn takes off" 
 }
 
 test "Turkish names match in either case, and are shown as before" {
-  with_primary(() => {
+  with_empty_menu(() => {
     run_all(["add a Baklava 5 FISTIK", "add a Kek 4 fıstık", "add a Midye 3 İSTİRİDYE"])
     _ = ok("add a Balık 9 fish")
     expect ok("free a fıstık istiridye FISTIK").lines() == [
@@ -229,7 +224,7 @@ type Padding = neither | warning | allergen
 test "a dish is never offered in silence if its warning is a way of writing the allergen" {
   (word, padding) = (each(0..wordings.size), each(Padding.all))
   pad = each("%s", "raw %", "x%x")
-  with_primary(() => {
+  with_empty_menu(() => {
     // Each dish is named for the row of its warning, so they're listed in this order.
     var dishes = List<(Int, Text, Text)>()
     for row, spellings in wordings {

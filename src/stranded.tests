@@ -1,14 +1,13 @@
 // Recovering stranded changes, from the command line.
 import server/scenarios { CommandResult, read_file, run_command, write_file }
-import ./main
-import ./scene { expect_refusal, files_of, ok, run_all, untimed }
+import ./scene { expect_refusal, files_of, ok, run_all, untimed, with_machine, with_primary }
 
 with scenarios
 
 // b has taken over from a. Both a and its terminal c have set aside these edits of a's.
 fn with_stranded(edits: [Str], story: fn()) {
-  scenarios.run(main.main, autostart: false, () => {
-    run_all(["init a", "add a Satay 8.50 soy", "add a Tart 5 egg", "ship a b"])
+  with_primary(() => {
+    run_all(["add a Tart 5 egg", "ship a b"])
     run_all(edits)
     run_all(["ship a c", "promote b", "ship b a", "ship b c"])
     story()
@@ -136,7 +135,7 @@ test "recover reports damage that may hide a recovery, and isn't stopped by olde
 // Two failovers have left office with its later edits as its first stranded changes. bar has none
 // of the edits, and is the primary.
 fn with_two_failovers(earlier: [Str], later: [Str], story: fn()) {
-  scenarios.run(main.main, autostart: false, () => {
+  with_machine(() => {
     run_all(["init office", "add office Satay 8.50 peanut", "ship office bar"])
     run_all(earlier)
     _ = ok("ship office till")
@@ -204,7 +203,7 @@ test "a change that two failovers numbered last is outdated by one that was made
 }
 
 test "each kind of outdated change is recovered with no change, and the others as usual" {
-  scenarios.run(main.main, autostart: false, () => {
+  with_machine(() => {
     run_all(["init a", "add a Satay 8.50 peanut", "add a Tart 5 milk", "add a Soup 4"])
     run_all(["add a Pie 6", "add a Rice 2", "ship a b"])
     run_all(["unwarn a Satay peanut", "warn a Satay peanut"])
