@@ -1,8 +1,8 @@
 // Listing the dishes that are free of an allergen, from the command line.
-import server/scenarios { read_file, run_command, write_file }
+import server/scenarios { read_file, write_file }
 import ./history { Fork, Stamp }
 import ./menu { Change }
-import ./scene { expect_refusal, files_of, ok, run_all, with_machine }
+import ./scene { error_of, expect_refusal, files_of, ok, run_all, with_machine }
 
 with scenarios
 
@@ -195,11 +195,10 @@ test "a listed dish's warning is pointed out if it's like a named allergen" {
 test "free needs an allergen, and refuses those that warn does" {
   with_till(() => {
     for allergens in ["", "''", "egg ' '", "\u{200b}", "pea\u{1b}nut", "peanut,egg"] {
-      outcome = run_command("free till {allergens}")
-      expect outcome.exit_code == 2 and outcome.stdout == ""
+      _ = error_of("free till {allergens}", 2)
     }
 
-    expect run_command("free till peanut,egg").stderr.contains("comma")
+    expect error_of("free till peanut,egg", 2).contains("comma")
   })
 }
 
@@ -209,9 +208,8 @@ test "free reports a missing or damaged copy as menu does" {
 
     (path, word) = each(("till/checkpoint", "celery"), ("till/log", "Pad thai"))
     write_file(path, (read_file(path) else panic("a copy has both files")).replace(word, "x"))
-    outcome = run_command("free till celery")
-    expect outcome.exit_code == 3 and outcome.stdout == "" and outcome.stderr.contains("damaged")
-    expect outcome == run_command("menu till")
+    message = error_of("free till celery", 3)
+    expect message.contains("damaged") and message == error_of("menu till", 3)
   })
 }
 

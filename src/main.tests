@@ -1,8 +1,9 @@
 // These tests run the real main on a simulated machine.
-import server/scenarios { CommandResult, read_file, read_file_bytes, run_command, write_file }
+import server/scenarios { read_file, read_file_bytes, run_command, write_file }
 import ./seal
 import ./scene {
-  copy_folder, expect_refusal, files_of, ok, run_all, untimed, with_failover, with_primary,
+  copy_folder, error_of, expect_damage, expect_refusal, ok, run_all, untimed, with_failover,
+  with_primary,
 }
 
 with scenarios
@@ -44,17 +45,14 @@ test "a dish that looks just like a listed one isn't added without its warnings"
 
 test "a name that's invisible is blank" {
   with_primary(() => {
-    expect run_command(each("add a \u{200b} 1", "warn a Satay \u{feff}")).exit_code == 2
+    _ = error_of(each("add a \u{200b} 1", "warn a Satay \u{feff}"), 2)
   })
 }
 
 test "an allergen with a comma is refused" {
   with_primary(() => {
-    before = files_of("a")
-    outcome = run_command(each("add a Cake 3 egg, milk", "add a Cake 3 'egg, milk'"))
-    expect outcome.exit_code == 2 and outcome.stdout == ""
-    expect outcome.stderr.contains("each allergen separately, with no comma")
-    expect files_of("a") == before
+    command = each("add a Cake 3 egg, milk", "add a Cake 3 'egg, milk'")
+    expect error_of(command, 2).contains("each allergen separately, with no comma")
   })
 }
 
@@ -76,24 +74,22 @@ test "the log lists the history, oldest first" {
 
 test "a refused command changes nothing" {
   with_primary(() => {
-    before = ok("log a")
     expect_refusal("init a", "a already has a menu")
     expect_refusal("add a satay 8.50", "satay is already on the menu")
     expect_refusal("warn a Sate peanut", "Sate isn't on the menu")
     expect_refusal("unwarn a Satay peanut", "Satay has no such warning")
     expect_refusal("menu b", "b has no menu")
     expect_refusal("add b Soup 4", "b has no menu")
-    expect ok("log a") == before
   })
 }
 
 test "a bad command line exits with 2" {
   with_primary(() => {
     for arguments in ["price a Satay -1", "price a Satay 1.005", "warn a Satay", "add a '' 1"] {
-      expect run_command(arguments).exit_code == 2
+      _ = error_of(arguments, 2)
     }
 
-    expect run_command("warn a Satay pea\u{1b}nut").exit_code == 2
+    _ = error_of("warn a Satay pea\u{1b}nut", 2)
   })
 }
 
@@ -107,7 +103,7 @@ test "the help gives recover and dismiss each its own description" {
 test "someone else's file named log isn't overwritten" {
   with_primary(() => {
     write_file("diary/log", "Dear diary")
-    expect run_command("init diary").exit_code == 3
+    _ = error_of("init diary", 3)
     expect read_file("diary/log") == "Dear diary"
   })
 }
@@ -229,13 +225,11 @@ test "the manager dismisses stranded changes by number" {
 test "a change that still shows as may contain isn't dismissed, and nor are those named with it" {
   with_failover(() => {
     _ = ok("ship b a")
-    before = files_of("a")
     command = each("dismiss a 1", "dismiss a 2 1")
     reason = "#1 still shows that Satay may contain peanut. "
       + "Recover it and ship it here, or use --anyway to drop it regardless"
     expect_refusal(command, reason)
     expect_refusal("dismiss a 1 3 --anyway", "a has no stranded change #3")
-    expect files_of("a") == before
 
     _ = ok("warn b Satay PEANUT")
     _ = ok("ship b a")
@@ -317,9 +311,7 @@ test "damage to any byte is reported, and is never shown or shipped" (
     write_file(path, bytes)
 
     for command in ["check a", "log a", "ship a b"] {
-      outcome = run_command(command)
-      expect outcome.exit_code == 3 and outcome.stdout == ""
-      expect outcome.stderr.starts_with("menulog: a is damaged")
+      expect error_of(command, 3).starts_with("menulog: a is damaged")
     }
 
     expect_refusal("menu b", "b has no menu")
@@ -338,11 +330,7 @@ test "a return stops, and changes nothing, at a damaged entry that it has to und
     var log = read_file_bytes("{folder}/log") else panic("a copy has a log")
     log[log.find_bytes(word) else panic("the log has that entry")] = 'x'
     write_file("{folder}/log", log)
-
-    before = files_of("a")
-    stderr = "menulog: {folder} is damaged: entry {number} of its log can't be read\n"
-    expect run_command("ship b a") == CommandResult { exit_code: 3, stderr }
-    expect files_of("a") == before
+    expect_damage("ship b a", folder, number)
   })
 }
 
@@ -360,8 +348,7 @@ test "a checkpoint in which a stranded number is repeated, or would be, is damag
     (from, to) =
       each((`"number":2,"entry"`, `"number":1,"entry"`), (`"stranded_ever":2`, `"stranded_ever":1`))
     rewrite_checkpoint(from, to)
-    outcome = run_command("dismiss a 1")
-    expect outcome.exit_code == 3 and outcome.stderr.starts_with("menulog: a is damaged")
+    expect error_of("dismiss a 1", 3).starts_with("menulog: a is damaged")
   })
 }
 
@@ -369,9 +356,7 @@ test "an intact log that ends at another position than the checkpoint's is damag
   with_primary(() => {
     rewrite_checkpoint(`"number":2,"term":1`, each(`"number":3,"term":1`, `"number":2,"term":2`))
     for command in ["menu a", "warn a Satay egg", "ship a b"] {
-      outcome = run_command(command)
-      expect outcome.exit_code == 3 and outcome.stdout == ""
-      expect outcome.stderr.starts_with("menulog: a is damaged")
+      expect error_of(command, 3).starts_with("menulog: a is damaged")
     }
   })
 }
@@ -380,17 +365,14 @@ test "a return that finds a menu which its log doesn't give saves nothing" {
   with_failover(() => {
     // This is noticed only after both changes were set aside in memory.
     rewrite_checkpoint("peanut", "sesame")
-    before = files_of("a")
-    stderr = "menulog: entry 4 doesn't fit the history before it\n"
-    expect run_command("ship b a") == CommandResult { exit_code: 3, stderr }
-    expect files_of("a") == before
+    expect error_of("ship b a", 3) == "menulog: entry 4 doesn't fit the history before it\n"
   })
 }
 
 test "check notices a checkpoint that's intact but disagrees with the log" {
   with_primary(() => {
     rewrite_checkpoint("soy", "egg")
-    expect run_command("check a").stderr
+    expect error_of("check a", 3)
       == "menulog: a is damaged: its menu isn't the one that its log gives\n"
   })
 }

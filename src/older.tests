@@ -1,6 +1,6 @@
 // Runs commands on copies that an older build wrote. It recorded no choices, and allowed commas.
-import server/scenarios { read_file, run_command, write_file }
-import ./scene { ok, run_all, with_machine }
+import server/scenarios { read_file, write_file }
+import ./scene { error_of, ok, run_all, with_machine }
 
 with scenarios
 
@@ -16,24 +16,11 @@ fn with_files(saved: [(Str, [u8])], story: fn()) {
   })
 }
 
-fn every_file() -> List<Text?> {
-  older_files.map(((path, _)) => read_file(path))
-    + failover_files.map(((path, _)) => read_file(path))
-    + stranded_files.map(((path, _)) => read_file(path))
-}
-
-fn expect_failure(command: Str, exit_code: Int, word: Str) {
-  before = every_file()
-  outcome = run_command(command)
-  expect outcome.exit_code == exit_code and outcome.stdout == "" and outcome.stderr.contains(word)
-  expect every_file() == before
-}
-
 // bar is a primary in term 3, and patio is one in term 2.
 test "older rivals wait for the manager's choice" {
   with_files(older_files, () => {
-    expect_failure("ship bar patio", 1, "--over")
-    expect_failure("ship patio bar", 1, "--over")
+    expect error_of("ship bar patio", 1).contains("--over")
+    expect error_of("ship patio bar", 1).contains("--over")
     expect ok("promote bar --over patio") == "position 6, term 4: became the primary\n"
     expect ok("ship bar patio") == """
       the histories parted after position 2, term 1
@@ -48,8 +35,8 @@ test "older rivals wait for the manager's choice" {
 // These two were made by `promote b` and `promote c --over b`.
 test "a choice that an older build made has to be made again" {
   with_files(older_files, () => {
-    expect_failure("ship c b", 1, "`promote WINNER --over LOSER`")
-    expect_failure("ship b c", 1, "`promote WINNER --over LOSER`")
+    expect error_of("ship c b", 1).contains("`promote WINNER --over LOSER`")
+    expect error_of("ship b c", 1).contains("`promote WINNER --over LOSER`")
     expect ok("promote c --over b") == "position 3, term 4: became the primary\n"
     _ = ok("ship c b")
     expect ok("check b") == "the menu matches the log at position 3, term 4\n"
@@ -59,9 +46,9 @@ test "a choice that an older build made has to be made again" {
 // till's Tart has the one warning "egg, milk", and entry 2 of its log has Satax for Satay.
 test "an older copy that's damaged is promoted anyway, and its comma is taken off" {
   with_files(older_files, () => {
-    expect_failure("promote till", 3, "--anyway")
+    expect error_of("promote till", 3).contains("--anyway")
     expect ok("promote till --anyway") == "position 4, term 2: became the primary\n"
-    expect_failure("add till Cake 3 egg, milk", 2, "comma")
+    expect error_of("add till Cake 3 egg, milk", 2).contains("comma")
     expect ok("unwarn till Tart 'egg, milk'")
       == "position 5, term 2: Tart: warning taken off: egg, milk\n"
   })
@@ -88,7 +75,7 @@ test "free takes a saved warning with a comma for each of the allergens that the
 // of till. patio took over from till later, and till hasn't heard of that.
 test "an older copy's stranded changes are recovered, closed, and set aside again" {
   with_files(failover_files, () => {
-    expect_failure("recover bar till", 1, "ship")
+    expect error_of("recover bar till", 1).contains("ship")
     expect ok("recover office till") == """
       #1 position 9, term 2: Satay: warning added: peanut (recovered)
       #2 held: Tart: price 5.00 -> 6.00 (the price is now 5.50)
@@ -116,7 +103,7 @@ test "an older copy's stranded changes are recovered, closed, and set aside agai
       shipped 5 entries: office is a replica at position 13, term 2
 
       """
-    expect_failure("dismiss office 3 5", 1, "--anyway")
+    expect error_of("dismiss office 3 5", 1).contains("--anyway")
     expect ok("menu office") == """
       replica at position 13, term 2
       Rice   2.00  no warnings
@@ -190,7 +177,7 @@ test "an older copy is read, takes over again, and recovers its own stranded cha
 
       """
     expect ok("warn office SATAY Peanut") == "SATAY is already that way\n"
-    expect_failure("ship till office", 1, "earlier")
+    expect error_of("ship till office", 1).contains("earlier")
     expect ok("check office") == "the menu matches the log at position 6, term 3\n"
   })
 }

@@ -1,6 +1,6 @@
 // Promoting a copy that's damaged.
-import server/scenarios { CommandResult, read_file, read_file_bytes, run_command, write_file }
-import ./scene { files_of, ok, run_all, with_primary }
+import server/scenarios { read_file, read_file_bytes, write_file }
+import ./scene { error_of, expect_damage, ok, run_all, with_primary }
 import ./seal
 
 with scenarios
@@ -24,24 +24,17 @@ test "a copy with an old entry that's damaged isn't promoted, even if it's alrea
   folder = each("b", "a")
   with_replica(() => {
     damage_entry(folder, "Satay")
-    before = files_of(folder)
-    outcome = run_command("promote {folder}")
-    expect outcome.exit_code == 3 and outcome.stdout == ""
-    expect outcome.stderr.starts_with("menulog: {folder} is damaged: entry 2 of its log")
-    expect outcome.stderr.contains("--anyway") and files_of(folder) == before
+    message = error_of("promote {folder}", 3)
+    expect message.starts_with("menulog: {folder} is damaged: entry 2 of its log")
+    expect message.contains("--anyway")
   })
 }
 
 fn expect_promote_to_report_as_check_does(folder: Str, other: Str) {
-  before = files_of(folder)
-  checked = run_command("check {folder}")
-  expect checked.exit_code == 3
-
+  checked = error_of("check {folder}", 3)
   for command in ["promote {folder}", "promote {folder} --over {other}"] {
-    outcome = run_command(command)
-    expect outcome.exit_code == 3 and outcome.stdout == ""
-    expect outcome.stderr.starts_with(checked.stderr.trim()) and outcome.stderr.contains("--anyway")
-    expect files_of(folder) == before
+    message = error_of(command, 3)
+    expect message.starts_with(checked.trim()) and message.contains("--anyway")
   }
 }
 
@@ -77,11 +70,6 @@ test "promote reports damage that has a good checksum too" {
     write_file(path, file.replace("{line}\n", seal.sealed(contents)))
     expect_promote_to_report_as_check_does("b", "a")
   })
-}
-
-fn expect_damage(command: Str, folder: Str, number: Int) {
-  stderr = "menulog: {folder} is damaged: entry {number} of its log can't be read\n"
-  expect run_command(command) == CommandResult { exit_code: 3, stderr }
 }
 
 test "a copy that's promoted anyway takes edits and ships them, but never its damage" {
@@ -137,8 +125,6 @@ test "damage to the loser before the two parted doesn't stop a choice" {
 test "damage that may hide the loser's promotions is reported" {
   with_rivals_that_added_dishes(() => {
     damage_entry("c", "Curry")
-    before = files_of("b")
     expect_damage(each("promote b --over c", "promote b --over c --anyway"), "c", 5)
-    expect files_of("b") == before
   })
 }

@@ -1,7 +1,7 @@
 // Copies that were promoted without knowing of each other, and the manager's choice between them.
 import random
 import server/scenarios { run_command }
-import ./scene { expect_refusal, files_of, ok, run_all, untimed, with_machine }
+import ./scene { error_of, expect_refusal, ok, run_all, untimed, with_machine }
 
 with scenarios
 
@@ -16,11 +16,7 @@ fn with_rivals(story: fn()) {
 }
 
 fn expect_choice_needed(from: Str, to: Str) {
-  before = files_of(from) + files_of(to)
-  outcome = run_command("ship {from} {to}")
-  expect outcome.exit_code == 1 and outcome.stdout == ""
-  expect outcome.stderr.contains("`promote WINNER --over LOSER`")
-  expect files_of(from) + files_of(to) == before
+  expect error_of("ship {from} {to}", 1).contains("`promote WINNER --over LOSER`")
 }
 
 test "neither rival overwrites the other until the manager chooses, whatever their terms" {

@@ -1,6 +1,6 @@
 // Helpers for the tests that run the real main on a simulated machine.
 import time
-import server/scenarios { CommandResult, read_file_bytes, run_command, write_file }
+import server/scenarios { main_host, read_file_bytes, run_command, write_file }
 import ./main
 
 // Starts with an empty disk.
@@ -34,8 +34,24 @@ pub fn run_all(commands: [Str]) {
   for command in commands { _ = ok(command) }
 }
 
+fn every_file() -> Map<Text, List<u8>> { main_host().edit_disk(disk => copy disk.files) }
+
+// Runs a command that has to fail, print no answer and change no file. Returns its message.
+pub fn error_of(arguments: Str, exit_code: Int) -> Text {
+  before = every_file()
+  outcome = run_command(arguments)
+  expect outcome.exit_code == exit_code and outcome.stdout == ""
+  expect every_file() == before
+  outcome.stderr
+}
+
 pub fn expect_refusal(arguments: Str, reason: Str) {
-  expect run_command(arguments) == CommandResult { exit_code: 1, stderr: "menulog: {reason}\n" }
+  expect error_of(arguments, 1) == "menulog: {reason}\n"
+}
+
+pub fn expect_damage(arguments: Str, folder: Str, number: Int) {
+  expect error_of(arguments, 3)
+    == "menulog: {folder} is damaged: entry {number} of its log can't be read\n"
 }
 
 // Leaves out the time at which each entry was made.
@@ -51,4 +67,12 @@ pub fn copy_folder(from: Str, to: Str) {
 
 pub fn files_of(folder: Str) -> List<List<u8>?> {
   [read_file_bytes("{folder}/checkpoint"), read_file_bytes("{folder}/log")]
+}
+
+test "every_file sees what a command writes" with scenarios {
+  with_primary(() => {
+    before = every_file()
+    _ = ok("warn a Satay egg")
+    expect every_file() != before
+  })
 }

@@ -2,7 +2,7 @@
 import unicode
 import server/scenarios { run_command }
 import ./names
-import ./scene { expect_refusal, files_of, ok, run_all, with_machine }
+import ./scene { error_of, expect_refusal, files_of, ok, run_all, with_machine }
 
 with scenarios
 
@@ -117,7 +117,7 @@ test "names that read the same are one dish, with one set of warnings" (
   (same_dish, same_allergen) = (second.name("Chicken", "satay"), second.name("tree", "nuts"))
   with_empty_menu(() => {
     run_all(["ship a b", "add a {dish} 9 {allergen}"])
-    expect run_command("add a {same_dish} 9").exit_code == 1
+    _ = error_of("add a {same_dish} 9", 1)
     expect ok("warn a {same_dish} {same_allergen}").ends_with("is already that way\n")
 
     run_all(["promote b", "add b {same_dish} 9 {same_allergen}", "ship b a"])
@@ -133,7 +133,7 @@ test "a name with nothing to read is never saved" (picks: Picks) {
   with_empty_menu(() => {
     _ = ok("add a Satay 8")
     for command in ["add a {blank} 1", "add a Soup 1 {blank}", "warn a Satay {blank}"] {
-      expect run_command(command).exit_code == 2
+      _ = error_of(command, 2)
     }
   })
 }

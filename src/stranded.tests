@@ -1,6 +1,9 @@
 // Recovering stranded changes, from the command line.
-import server/scenarios { CommandResult, read_file, run_command, write_file }
-import ./scene { expect_refusal, files_of, ok, run_all, untimed, with_machine, with_primary }
+import server/scenarios { read_file, write_file }
+import ./scene {
+  error_of, expect_damage, expect_refusal, files_of, ok, run_all, untimed, with_machine,
+  with_primary,
+}
 
 with scenarios
 
@@ -32,7 +35,6 @@ test "a recovered warning reaches every terminal, and the log words it as recove
 test "a refused recover changes nothing, and nor does one that only holds changes" {
   with_stranded(["warn a Satay peanut", "remove a Tart"], () => {
     _ = ok("init other")
-    before = files_of("a") + files_of("b") + files_of("c")
     expect_refusal("recover a c", "c is a replica, and only a primary takes edits")
     expect_refusal("recover a b --approve 2 --approve 3", "a has no stranded change #3")
     expect_refusal("recover a b --approve 0", "a has no stranded change #0")
@@ -41,7 +43,6 @@ test "a refused recover changes nothing, and nor does one that only holds change
     reason = "other has entries that b lacks. "
       + "First `ship` from the current primary, to set aside what it doesn't have"
     expect_refusal("recover other b", reason)
-    expect files_of("a") + files_of("b") + files_of("c") == before
 
     _ = ok("dismiss a 1 --anyway")
     recovered_from = files_of("b")
@@ -121,14 +122,11 @@ test "recover reports damage that may hide a recovery, and isn't stopped by olde
     run_all(["recover a b", "price b Satay 9"])
     log = read_file("b/log") else panic("a copy has a log")
     write_file("b/log", log.replace(`"name":"Tart","after"`, `"name":"Tarx","after"`))
-    expect run_command("check b").exit_code == 3
+    _ = error_of("check b", 3)
     expect ok("recover c b") == "#1 already recovered\n0 recovered, 0 held\n"
 
     write_file("b/log", log.replace("recovers", "recoverx"))
-    before = files_of("b")
-    stderr = "menulog: b is damaged: entry 5 of its log can't be read\n"
-    expect run_command("recover c b") == CommandResult { exit_code: 3, stderr }
-    expect files_of("b") == before
+    expect_damage("recover c b", "b", 5)
   })
 }
 
