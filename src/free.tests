@@ -1,13 +1,13 @@
 // Listing the dishes that are free of an allergen, from the command line.
-import server/scenarios { read_file, write_file }
+import server/scenarios
 import ./history { Fork, Stamp }
 import ./menu { Change }
-import ./scene { error_of, expect_refusal, files_of, ok, run_all, with_machine }
+import ./scene { error_of, files_of, ok, run_all, with_machine }
 
 with scenarios
 
 // till is a replica of office.
-fn with_till(story: fn()) {
+pub fn with_till(story: fn()) {
   with_machine(() => {
     run_all([
       "init office",
@@ -199,17 +199,6 @@ test "free needs an allergen, and refuses those that warn does" {
     }
 
     expect error_of("free till peanut,egg", 2).contains("comma")
-  })
-}
-
-test "free reports a missing or damaged copy as menu does" {
-  with_till(() => {
-    expect_refusal("free typo egg", "typo has no menu")
-
-    (path, word) = each(("till/checkpoint", "celery"), ("till/log", "Pad thai"))
-    write_file(path, (read_file(path) else panic("a copy has both files")).replace(word, "x"))
-    message = error_of("free till celery", 3)
-    expect message.contains("damaged") and message == error_of("menu till", 3)
   })
 }
 

@@ -1,9 +1,7 @@
 // These tests run the real main on a simulated machine.
-import server/scenarios { read_file, read_file_bytes, run_command, write_file }
-import ./seal
+import server/scenarios
 import ./scene {
-  copy_folder, error_of, expect_damage, expect_refusal, ok, run_all, untimed, with_failover,
-  with_primary,
+  copy_folder, error_of, expect_refusal, ok, run_all, untimed, with_failover, with_primary,
 }
 
 with scenarios
@@ -97,14 +95,6 @@ test "the help gives recover and dismiss each its own description" {
   with_primary(() => {
     expect ok("recover --help").lines()[1] == "redo FROM's stranded changes"
     expect ok("dismiss --help").lines()[1] == "drop stranded changes you've dealt with"
-  })
-}
-
-test "someone else's file named log isn't overwritten" {
-  with_primary(() => {
-    write_file("diary/log", "Dear diary")
-    _ = error_of("init diary", 3)
-    expect read_file("diary/log") == "Dear diary"
   })
 }
 
@@ -287,92 +277,5 @@ test "a primary restored from a backup is told apart, with the same numbers in t
     _ = ok("promote b --over c")
     _ = ok("ship b c")
     expect untimed(ok("stranded c")) == ["#1 position 3, term 1: Satay: warning added: peanut"]
-  })
-}
-
-type Thousandths = Int where 0 <= it < 1000
-
-test "damage to any byte is reported, and is never shown or shipped" (
-  is_in_log: Bool,
-  thousandths: Thousandths,
-  new_byte: u8?,
-) {
-  with_primary(() => {
-    last_line_at = (read_file("a/log") else panic("a copy has a log")).size
-    _ = ok("warn a Satay peanut")
-    expect ok("check a") == "the menu matches the log at position 3, term 1\n"
-    true_menu = ok("menu a")
-
-    path = if is_in_log { "a/log" } else { "a/checkpoint" }
-    var bytes = read_file_bytes(path) else panic("a copy has both files")
-    at = bytes.size * thousandths / 1000
-    if new_byte == bytes[at] { return }
-    if new_byte is some(byte) { bytes[at] = byte } else { bytes.truncate(at) }
-    write_file(path, bytes)
-
-    for command in ["check a", "log a", "ship a b"] {
-      expect error_of(command, 3).starts_with("menulog: a is damaged")
-    }
-
-    expect_refusal("menu b", "b has no menu")
-
-    // The menu needs only the checkpoint and the log's last line.
-    is_before_last_line = is_in_log and new_byte is not none and at < last_line_at
-    expect run_command("menu a").stdout == if is_before_last_line { true_menu } else { "" }
-  })
-}
-
-test "a return stops, and changes nothing, at a damaged entry that it has to undo or apply" {
-  with_failover(() => {
-    // Now neither entry is its log's last, which every command reads.
-    _ = ok("price b Soup 5")
-    (folder, word, number) = each(("a", "peanut", 3), ("b", "Soup", 4))
-    var log = read_file_bytes("{folder}/log") else panic("a copy has a log")
-    log[log.find_bytes(word) else panic("the log has that entry")] = 'x'
-    write_file("{folder}/log", log)
-    expect_damage("ship b a", folder, number)
-  })
-}
-
-// Changes a's checkpoint, and gives it the right checksum.
-fn rewrite_checkpoint(from: Str, to: Str) {
-  line = read_file("a/checkpoint") else panic("a copy has a checkpoint")
-  contents = (seal.unsealed(line) else panic("it's intact")).utf8_lossy()
-  expect contents.count(from) == 1
-  write_file("a/checkpoint", seal.sealed(contents.replace(from, to)))
-}
-
-test "a checkpoint in which a stranded number is repeated, or would be, is damaged" {
-  with_failover(() => {
-    _ = ok("ship b a")
-    (from, to) =
-      each((`"number":2,"entry"`, `"number":1,"entry"`), (`"stranded_ever":2`, `"stranded_ever":1`))
-    rewrite_checkpoint(from, to)
-    expect error_of("dismiss a 1", 3).starts_with("menulog: a is damaged")
-  })
-}
-
-test "an intact log that ends at another position than the checkpoint's is damaged" {
-  with_primary(() => {
-    rewrite_checkpoint(`"number":2,"term":1`, each(`"number":3,"term":1`, `"number":2,"term":2`))
-    for command in ["menu a", "warn a Satay egg", "ship a b"] {
-      expect error_of(command, 3).starts_with("menulog: a is damaged")
-    }
-  })
-}
-
-test "a return that finds a menu which its log doesn't give saves nothing" {
-  with_failover(() => {
-    // This is noticed only after both changes were set aside in memory.
-    rewrite_checkpoint("peanut", "sesame")
-    expect error_of("ship b a", 3) == "menulog: entry 4 doesn't fit the history before it\n"
-  })
-}
-
-test "check notices a checkpoint that's intact but disagrees with the log" {
-  with_primary(() => {
-    rewrite_checkpoint("soy", "egg")
-    expect error_of("check a", 3)
-      == "menulog: a is damaged: its menu isn't the one that its log gives\n"
   })
 }

@@ -23,6 +23,16 @@ pub fn with_failover(story: fn()) {
   })
 }
 
+// b has taken over from a. Both a and its terminal c have set aside these edits of a's.
+pub fn with_stranded(edits: [Str], story: fn()) {
+  with_primary(() => {
+    run_all(["add a Tart 5 egg", "ship a b"])
+    run_all(edits)
+    run_all(["ship a c", "promote b", "ship b a", "ship b c"])
+    story()
+  })
+}
+
 // Runs a command that has to succeed, and returns what it printed.
 pub fn ok(arguments: Str) -> Text {
   outcome = run_command(arguments)
@@ -47,11 +57,6 @@ pub fn error_of(arguments: Str, exit_code: Int) -> Text {
 
 pub fn expect_refusal(arguments: Str, reason: Str) {
   expect error_of(arguments, 1) == "menulog: {reason}\n"
-}
-
-pub fn expect_damage(arguments: Str, folder: Str, number: Int) {
-  expect error_of(arguments, 3)
-    == "menulog: {folder} is damaged: entry {number} of its log can't be read\n"
 }
 
 // Leaves out the time at which each entry was made.

@@ -1,21 +1,8 @@
 // Recovering stranded changes, from the command line.
-import server/scenarios { read_file, write_file }
-import ./scene {
-  error_of, expect_damage, expect_refusal, files_of, ok, run_all, untimed, with_machine,
-  with_primary,
-}
+import server/scenarios
+import ./scene { expect_refusal, files_of, ok, run_all, untimed, with_machine, with_stranded }
 
 with scenarios
-
-// b has taken over from a. Both a and its terminal c have set aside these edits of a's.
-fn with_stranded(edits: [Str], story: fn()) {
-  with_primary(() => {
-    run_all(["add a Tart 5 egg", "ship a b"])
-    run_all(edits)
-    run_all(["ship a c", "promote b", "ship b a", "ship b c"])
-    story()
-  })
-}
 
 test "a recovered warning reaches every terminal, and the log words it as recover did" {
   with_stranded(["warn a Satay peanut"], () => {
@@ -114,19 +101,6 @@ test "a copy that only ever had a recovery sets the original aside, and it can b
     expect ok("recover b a").ends_with("1 recovered, 0 held\n")
     expect ok("stranded a") == "no stranded changes\n" and ok("menu a").contains("soy, peanut")
     expect ok("ship a b").starts_with("closed 1 stranded change: #1\n")
-  })
-}
-
-test "recover reports damage that may hide a recovery, and isn't stopped by older damage" {
-  with_stranded(["warn a Satay peanut"], () => {
-    run_all(["recover a b", "price b Satay 9"])
-    log = read_file("b/log") else panic("a copy has a log")
-    write_file("b/log", log.replace(`"name":"Tart","after"`, `"name":"Tarx","after"`))
-    _ = error_of("check b", 3)
-    expect ok("recover c b") == "#1 already recovered\n0 recovered, 0 held\n"
-
-    write_file("b/log", log.replace("recovers", "recoverx"))
-    expect_damage("recover c b", "b", 5)
   })
 }
 
