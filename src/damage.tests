@@ -1,7 +1,10 @@
 // What each command does with a copy that's damaged.
 import server/scenarios { read_file, read_file_bytes, run_command, write_file }
 import ./free { with_till }
-import ./scene { error_of, expect_refusal, ok, run_all, with_failover, with_primary, with_stranded }
+import ./scene {
+  copy_folder, error_of, expect_refusal, ok, replace_in_file, run_all, with_failover, with_primary,
+  with_stranded,
+}
 import ./seal
 
 with scenarios
@@ -14,11 +17,32 @@ fn with_replica(story: fn()) {
   })
 }
 
-// Damages the entry that has this word.
-fn damage_entry(folder: Str, word: Str) {
-  log = read_file("{folder}/log") else panic("a copy has a log")
-  expect log.count(word) == 1
-  write_file("{folder}/log", log.replace(word, word.upper_ascii()))
+// Damages the line that has this text, by changing the text's first letter.
+fn damage_line(path: Str, text: Str) { replace_in_file(path, text, "x{text[1..]}") }
+
+// Changes the first line that has `from`, and gives it the right checksum.
+fn reseal_line(path: Str, from: Str, to: Str) {
+  file = read_file(path) else panic("a copy has both files")
+  line = "{file.lines().first_where(line => line.contains(from)) else panic("a line has it")}\n"
+  contents = (seal.unsealed(line) else panic("it's intact")).utf8_lossy()
+  expect contents.count(from) == 1
+  replace_in_file(path, line, seal.sealed(contents.replace(from, to)))
+}
+
+type Thousandths = Int where 0 <= it < 1000
+
+// One byte of a copy's files is replaced, or with no new byte, the file is cut short there.
+data ByteDamage { is_in_log: Bool, thousandths: Thousandths, new_byte: u8? }
+
+// Returns where the damage is, or none if the file had that byte there already.
+fn ByteDamage.apply(self, folder: Str) -> Int? {
+  path = if @is_in_log { "{folder}/log" } else { "{folder}/checkpoint" }
+  var bytes = read_file_bytes(path) else panic("a copy has both files")
+  at = bytes.size * @thousandths / 1000
+  if @new_byte == bytes[at] { return none }
+  if @new_byte is some(byte) { bytes[at] = byte } else { bytes.truncate(at) }
+  write_file(path, bytes)
+  at
 }
 
 fn expect_damage(arguments: Str, folder: Str, number: Int) {
@@ -26,24 +50,14 @@ fn expect_damage(arguments: Str, folder: Str, number: Int) {
     == "menulog: {folder} is damaged: entry {number} of its log can't be read\n"
 }
 
-test "damage to any byte is reported, and is never shown or shipped" (
-  is_in_log: Bool,
-  thousandths: Thousandths,
-  new_byte: u8?,
-) {
+test "damage to any byte is reported, and is never shown or shipped" (damage: ByteDamage) {
   with_primary(() => {
     last_line_at = (read_file("a/log") else panic("a copy has a log")).size
     _ = ok("warn a Satay peanut")
     expect ok("check a") == "the menu matches the log at position 3, term 1\n"
     true_menu = ok("menu a")
 
-    path = if is_in_log { "a/log" } else { "a/checkpoint" }
-    var bytes = read_file_bytes(path) else panic("a copy has both files")
-    at = bytes.size * thousandths / 1000
-    if new_byte == bytes[at] { return }
-    if new_byte is some(byte) { bytes[at] = byte } else { bytes.truncate(at) }
-    write_file(path, bytes)
-
+    at = damage.apply("a") else return
     for command in ["check a", "log a", "ship a b"] {
       expect error_of(command, 3).starts_with("menulog: a is damaged")
     }
@@ -51,7 +65,7 @@ test "damage to any byte is reported, and is never shown or shipped" (
     expect_refusal("menu b", "b has no menu")
 
     // The menu needs only the checkpoint and the log's last line.
-    is_before_last_line = is_in_log and new_byte is not none and at < last_line_at
+    is_before_last_line = damage.is_in_log and damage.new_byte is not none and at < last_line_at
     expect run_command("menu a").stdout == if is_before_last_line { true_menu } else { "" }
   })
 }
@@ -60,20 +74,10 @@ test "a return stops, and changes nothing, at a damaged entry that it has to und
   with_failover(() => {
     // Now neither entry is its log's last, which every command reads.
     _ = ok("price b Soup 5")
-    (folder, word, number) = each(("a", "peanut", 3), ("b", "Soup", 4))
-    var log = read_file_bytes("{folder}/log") else panic("a copy has a log")
-    log[log.find_bytes(word) else panic("the log has that entry")] = 'x'
-    write_file("{folder}/log", log)
+    (folder, word, number) = each(("a", `soy"]},"after"`, 3), ("b", `Soup","after"`, 4))
+    damage_line("{folder}/log", word)
     expect_damage("ship b a", folder, number)
   })
-}
-
-// Changes a's checkpoint, and gives it the right checksum.
-fn rewrite_checkpoint(from: Str, to: Str) {
-  line = read_file("a/checkpoint") else panic("a copy has a checkpoint")
-  contents = (seal.unsealed(line) else panic("it's intact")).utf8_lossy()
-  expect contents.count(from) == 1
-  write_file("a/checkpoint", seal.sealed(contents.replace(from, to)))
 }
 
 test "a checkpoint in which a stranded number is repeated, or would be, is damaged" {
@@ -81,14 +85,18 @@ test "a checkpoint in which a stranded number is repeated, or would be, is damag
     _ = ok("ship b a")
     (from, to) =
       each((`"number":2,"entry"`, `"number":1,"entry"`), (`"stranded_ever":2`, `"stranded_ever":1`))
-    rewrite_checkpoint(from, to)
+    reseal_line("a/checkpoint", from, to)
     expect error_of("dismiss a 1", 3).starts_with("menulog: a is damaged")
   })
 }
 
 test "an intact log that ends at another position than the checkpoint's is damaged" {
   with_primary(() => {
-    rewrite_checkpoint(`"number":2,"term":1`, each(`"number":3,"term":1`, `"number":2,"term":2`))
+    reseal_line(
+      "a/checkpoint",
+      `"number":2,"term":1`,
+      each(`"number":3,"term":1`, `"number":2,"term":2`),
+    )
     for command in ["menu a", "warn a Satay egg", "ship a b"] {
       expect error_of(command, 3).starts_with("menulog: a is damaged")
     }
@@ -98,14 +106,14 @@ test "an intact log that ends at another position than the checkpoint's is damag
 test "a return that finds a menu which its log doesn't give saves nothing" {
   with_failover(() => {
     // This is noticed only after both changes were set aside in memory.
-    rewrite_checkpoint("peanut", "sesame")
+    reseal_line("a/checkpoint", "peanut", "sesame")
     expect error_of("ship b a", 3) == "menulog: entry 4 doesn't fit the history before it\n"
   })
 }
 
 test "check notices a checkpoint that's intact but disagrees with the log" {
   with_primary(() => {
-    rewrite_checkpoint("soy", "egg")
+    reseal_line("a/checkpoint", "soy", "egg")
     expect error_of("check a", 3)
       == "menulog: a is damaged: its menu isn't the one that its log gives\n"
   })
@@ -122,7 +130,7 @@ test "someone else's file named log isn't overwritten" {
 test "a copy with an old entry that's damaged isn't promoted, even if it's already a primary" {
   folder = each("b", "a")
   with_replica(() => {
-    damage_entry(folder, "Satay")
+    damage_line("{folder}/log", "Satay")
     message = error_of("promote {folder}", 3)
     expect message.starts_with("menulog: {folder} is damaged: entry 2 of its log")
     expect message.contains("--anyway")
@@ -137,22 +145,13 @@ fn expect_promote_to_report_as_check_does(folder: Str, other: Str) {
   }
 }
 
-type Thousandths = Int where 0 <= it < 1000
-
 test "promote reports damage to any byte, as check does, and changes nothing" (
   is_primary: Bool,
-  is_in_log: Bool,
-  thousandths: Thousandths,
-  new_byte: u8?,
+  damage: ByteDamage,
 ) {
   (folder, other) = if is_primary { ("a", "b") } else { ("b", "a") }
   with_replica(() => {
-    path = if is_in_log { "{folder}/log" } else { "{folder}/checkpoint" }
-    var bytes = read_file_bytes(path) else panic("a copy has both files")
-    at = bytes.size * thousandths / 1000
-    if new_byte == bytes[at] { return }
-    if new_byte is some(byte) { bytes[at] = byte } else { bytes.truncate(at) }
-    write_file(path, bytes)
+    if damage.apply(folder) is none { return }
     expect_promote_to_report_as_check_does(folder, other)
   })
 }
@@ -163,17 +162,14 @@ test "promote reports damage that has a good checksum too" {
     run_all(["price a Satay 9", "ship a b"])
 
     // The checkpoint then has a menu that its log doesn't give, or entry 4 doesn't fit entry 2.
-    file = read_file(path) else panic("a copy has both files")
-    line = file.lines().first_where(line => line.contains("soy")) else panic("Satay has soy")
-    contents = (line.cut(' ').1 else panic("a line has a checksum")).replace("soy", "rye")
-    write_file(path, file.replace("{line}\n", seal.sealed(contents)))
+    reseal_line(path, "soy", "rye")
     expect_promote_to_report_as_check_does("b", "a")
   })
 }
 
 test "a copy that's promoted anyway takes edits and ships them, but never its damage" {
   with_replica(() => {
-    damage_entry("b", "Satay")
+    damage_line("b/log", "Satay")
     expect ok("promote b --anyway") == "position 4, term 2: became the primary\n"
     expect ok("promote b --anyway") == "b is already a primary, at position 4, term 2\n"
     _ = ok("warn b Satay peanut")
@@ -185,7 +181,7 @@ test "a copy that's promoted anyway takes edits and ships them, but never its da
 
 test "a copy that can't be opened isn't promoted anyway" {
   with_replica(() => {
-    damage_entry("b", "Tart")
+    damage_line("b/log", "Tart")
     expect_damage("promote b --anyway", "b", 3)
   })
 }
@@ -202,7 +198,7 @@ fn with_rivals_that_added_dishes(story: fn()) {
 
 test "a damaged copy can be chosen anyway, once, even if the damage hides where the two parted" {
   with_rivals_that_added_dishes(() => {
-    damage_entry("b", each("Satay", "Soup"))
+    damage_line("b/log", each("Satay", "Soup"))
     choice = "promote b --over c --anyway"
     expect ok(choice) == "position 8, term 4: became the primary\n"
     expect ok(choice) == "b is already a primary, at position 8, term 4\n"
@@ -213,9 +209,9 @@ test "a damaged copy can be chosen anyway, once, even if the damage hides where 
 
 test "damage to the loser before the two parted doesn't stop a choice" {
   with_rivals_that_added_dishes(() => {
-    damage_entry("c", "Satay")
+    damage_line("c/log", "Satay")
     is_winner_damaged = each(false, true)
-    if is_winner_damaged { damage_entry("b", "Satay") }
+    if is_winner_damaged { damage_line("b/log", "Satay") }
     _ = ok(if is_winner_damaged { "promote b --over c --anyway" } else { "promote b --over c" })
     expect ok("ship b c").contains("undid and set aside 2 stranded changes")
   })
@@ -223,7 +219,7 @@ test "damage to the loser before the two parted doesn't stop a choice" {
 
 test "damage that may hide the loser's promotions is reported" {
   with_rivals_that_added_dishes(() => {
-    damage_entry("c", "Curry")
+    damage_line("c/log", "Curry")
     expect_damage(each("promote b --over c", "promote b --over c --anyway"), "c", 5)
   })
 }
@@ -231,12 +227,13 @@ test "damage that may hide the loser's promotions is reported" {
 test "recover reports damage that may hide a recovery, and isn't stopped by older damage" {
   with_stranded(["warn a Satay peanut"], () => {
     run_all(["recover a b", "price b Satay 9"])
-    log = read_file("b/log") else panic("a copy has a log")
-    write_file("b/log", log.replace(`"name":"Tart","after"`, `"name":"Tarx","after"`))
+    copy_folder("b", "healthy")
+    damage_line("b/log", "Tart")
     _ = error_of("check b", 3)
     expect ok("recover c b") == "#1 already recovered\n0 recovered, 0 held\n"
 
-    write_file("b/log", log.replace("recovers", "recoverx"))
+    copy_folder("healthy", "b")
+    damage_line("b/log", "recovers")
     expect_damage("recover c b", "b", 5)
   })
 }
@@ -246,7 +243,7 @@ test "free reports a missing or damaged copy as menu does" {
     expect_refusal("free typo egg", "typo has no menu")
 
     (path, word) = each(("till/checkpoint", "celery"), ("till/log", "Pad thai"))
-    write_file(path, (read_file(path) else panic("a copy has both files")).replace(word, "x"))
+    damage_line(path, word)
     message = error_of("free till celery", 3)
     expect message.contains("damaged") and message == error_of("menu till", 3)
   })

@@ -1,6 +1,6 @@
 // Runs commands on copies that an older build wrote. It recorded no choices, and allowed commas.
-import server/scenarios { read_file, write_file }
-import ./scene { error_of, ok, run_all, with_machine }
+import server/scenarios { write_file }
+import ./scene { error_of, ok, replace_in_file, run_all, with_machine }
 
 with scenarios
 
@@ -56,8 +56,7 @@ test "an older copy that's damaged is promoted anyway, and its comma is taken of
 
 test "a saved warning with a comma still shows and ships, and its dish takes other warnings" {
   with_files(older_files, () => {
-    log = read_file("till/log") else panic("a copy has a log")
-    write_file("till/log", log.replace("Satax", "Satay"))
+    replace_in_file("till/log", "Satax", "Satay")
     run_all(["promote till", "warn till Tart egg", "ship till new"])
     expect ok("menu new").lines()[2] == "Tart   3.00  contains egg, milk, egg"
   })

@@ -1,6 +1,6 @@
 // Helpers for the tests that run the real main on a simulated machine.
 import time
-import server/scenarios { main_host, read_file_bytes, run_command, write_file }
+import server/scenarios { main_host, read_file, read_file_bytes, run_command, write_file }
 import ./main
 
 // Starts with an empty disk.
@@ -68,6 +68,12 @@ pub fn copy_folder(from: Str, to: Str) {
   for name in ["checkpoint", "log"] {
     write_file("{to}/{name}", read_file_bytes("{from}/{name}") else panic("a copy has both files"))
   }
+}
+
+pub fn replace_in_file(path: Str, from: Str, to: Str) {
+  contents = read_file(path) else panic("a copy has both files")
+  expect contents.count(from) == 1
+  write_file(path, contents.replace(from, to))
 }
 
 pub fn files_of(folder: Str) -> List<List<u8>?> {
