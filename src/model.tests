@@ -193,7 +193,7 @@ fn Site.close(edit self) -> List<Int> {
 
 type Verdict = does(Text, leaves: Served?) | held(Text)
 
-// Rules 2 to 7 of the ticket, in its order.
+// README.md's table of what `recover` does, from its third row on. `Site.judge` has the first two.
 fn verdict(made: Made, found: Served?, is_approved: Bool) -> Verdict {
   action = made.act.action
   if action is :add(_) and found is none { return :does(made.what, made.after) }

@@ -1,7 +1,9 @@
 // Copies that were promoted without knowing of each other, and the manager's choice between them.
 import random
 import server/scenarios { run_command }
-import ./scene { error_of, expect_refusal, ok, run_all, untimed, with_machine }
+import ./scene {
+  copy_folder, error_of, expect_refusal, ok, run_all, untimed, with_machine, with_primary,
+}
 
 with scenarios
 
@@ -86,6 +88,32 @@ test "a primary in a later term isn't promoted over a copy that's no rival" {
     _ = ok("init unrelated")
     other = each("office", "till", "unrelated")
     expect ok("promote bar --over {other}") == "bar is already a primary, at position 5, term 3\n"
+  })
+}
+
+const tied = "b and c have different histories in the same term. Choose one with "
+  + "`promote WINNER --over LOSER`, and ship from the winner"
+
+test "the manager chooses between two replicas that were promoted to the same term" {
+  with_primary(() => {
+    run_all(["ship a b", "ship a c", "promote b", "promote c", "warn c Satay peanut"])
+
+    expect_refusal("ship b c", tied)
+    expect ok("promote b --over c") == "position 4, term 3: became the primary\n"
+    _ = ok("ship b c")
+    expect untimed(ok("stranded c")) == ["#1 position 4, term 2: Satay: warning added: peanut"]
+  })
+}
+
+test "a primary restored from a backup is told apart, with the same numbers in the same term" {
+  with_primary(() => {
+    copy_folder("a", "b")
+    run_all(["warn a Satay peanut", "ship a c", "price b Satay 9"])
+    expect_refusal("ship b c", tied)
+
+    _ = ok("promote b --over c")
+    _ = ok("ship b c")
+    expect untimed(ok("stranded c")) == ["#1 position 3, term 1: Satay: warning added: peanut"]
   })
 }
 

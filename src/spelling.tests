@@ -2,7 +2,7 @@
 import unicode
 import server/scenarios { run_command }
 import ./names
-import ./scene { error_of, expect_refusal, files_of, ok, run_all, with_machine }
+import ./scene { error_of, expect_refusal, files_of, ok, run_all, with_machine, with_primary }
 
 with scenarios
 
@@ -247,5 +247,41 @@ test "a dish is never offered in silence if its warning is a way of writing the 
       expect lines.filter(line => line.contains("may mean")).join("\n") == expected.join("\n")
       expect offered.count(((row, _, _)) => row != word) == dishes.size - wordings[word].size
     }
+  })
+}
+
+test "an allergen keeps its letters" {
+  with_primary(() => {
+    expect ok("warn a Satay Eiweiß γάλακτος")
+      == "position 3, term 1: Satay: warning added: eiweiß, γάλακτος\n"
+    expect ok("menu a").lines()[1] == "Satay  8.50  contains soy, eiweiß, γάλακτος"
+  })
+}
+
+test "a dish that looks just like a listed one isn't added without its warnings" {
+  with_primary(() => {
+    _ = ok("add a 'Chicken satay' 9 peanut")
+    pasted = each("Chicken\u{a0}satay", "Chicken satay\u{200b}", "Chicken  satay")
+    expect_refusal("add a '{pasted}' 9", "{pasted} is already on the menu")
+  })
+}
+
+test "a name that's invisible is blank" {
+  with_primary(() => {
+    _ = error_of(each("add a \u{200b} 1", "warn a Satay \u{feff}"), 2)
+  })
+}
+
+test "an allergen with a comma is refused" {
+  with_primary(() => {
+    command = each("add a Cake 3 egg, milk", "add a Cake 3 'egg, milk'")
+    expect error_of(command, 2).contains("each allergen separately, with no comma")
+  })
+}
+
+test "a dish's name may have a comma" {
+  with_primary(() => {
+    _ = ok("add a 'Cake, iced' 3 egg")
+    expect ok("warn a 'Cake, iced' milk") == "position 4, term 1: Cake, iced: warning added: milk\n"
   })
 }
