@@ -88,6 +88,7 @@ pub fn ship(from: Path, to: Path) -> Text {
     fail Refused { reason }
   }
 
+  // A source with nothing new would be behind, and so would have been refused.
   prove parting.theirs.size > 0
   text = report.shipped("{to}", parting, reconciled, state.position)
   writer.commit(state, parting.theirs, undone: parting.ours)

@@ -46,7 +46,10 @@ pub fn recover_all(
   }
 
   in_order = changes.sorted_by(stranded => stranded.order())
+
+  // The loops go through `in_order`, but `are_safe` speaks of `changes`.
   prove every stranded in in_order { changes.has(stranded) }
+
   known = Set.of(history.map(entry => entry.origin()))
   var run = Run { history, approved, stamps, latest: LatestChanges.of(in_order), known }
   var outcomes = List<(Size, Outcome)>()
